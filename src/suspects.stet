@@ -1,0 +1,61 @@
+// What the results so far say about each coin. A list of *suspects* has the status of each coin.
+import ./balance { Culprit, Fault, Place, Tilt, Weighing, tilt_for }
+
+pub type Status = heavy_or_light | maybe_heavy | maybe_light | genuine
+
+table status_of(may_be_heavy: Bool, may_be_light: Bool) -> Status {
+  true  | true  => :heavy_or_light
+  true  | false => :maybe_heavy
+  false | true  => :maybe_light
+  false | false => :genuine
+}
+
+pub fn Status.allows(self, fault: Fault) -> Bool {
+  match fault {
+    :heavy => self is :heavy_or_light | :maybe_heavy
+    :light => self is :heavy_or_light | :maybe_light
+  }
+}
+
+pub fn Status.fault_count(self) -> Int { Int(@allows(:heavy)) + Int(@allows(:light)) }
+
+// The status of a coin that was at `place` when the scale showed `tilt`.
+pub fn Status.after(self, place: Place, tilt: Tilt) -> Status {
+  claim every fault: Fault {
+    result.allows(fault) == (@allows(fault) and tilt_for(place, fault) == tilt)
+  }
+
+  status_of(
+    @allows(:heavy) and tilt_for(place, :heavy) == tilt,
+    @allows(:light) and tilt_for(place, :light) == tilt,
+  )
+}
+
+pub fn at_start(coins: Size) -> List<Status> { List.filled(coins, Status.heavy_or_light) }
+
+pub fn after(suspects: [Status], load: [Place], tilt: Tilt) -> List<Status> {
+  require load.size == suspects.size
+
+  List.filled_by(suspects.size, coin => suspects[coin].after(load[coin], tilt))
+}
+
+// How many explanations are left. A coin that may be heavy or light counts twice.
+pub fn count(suspects: [Status]) -> Int { suspects.sum(status => status.fault_count()) }
+
+// The suspects that survive a whole record.
+pub fn surviving(coins: Size, record: [Weighing]) -> List<Status> {
+  claim result.size == coins
+  claim every coin in 0..coins {
+    every fault: Fault {
+      result[coin].allows(fault) == Culprit { coin, fault }.explains(record)
+    }
+  }
+
+  List.filled_by(
+    coins,
+    coin => status_of(
+      Culprit { coin, fault: :heavy }.explains(record),
+      Culprit { coin, fault: :light }.explains(record),
+    ),
+  )
+}
