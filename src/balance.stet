@@ -32,3 +32,6 @@ pub fn Culprit.explains(self, record: [Weighing]) -> Bool {
     weighing => weighing.load.get(@coin) is some(place) and tilt_for(place, @fault) == weighing.tilt
   )
 }
+
+// Uneven pans would tip whatever the false coin is, and so tell nothing.
+pub fn is_even(load: [Place]) -> Bool { count_at(load, :left) == count_at(load, :right) }

@@ -59,3 +59,7 @@ pub fn surviving(coins: Size, record: [Weighing]) -> List<Status> {
     ),
   )
 }
+
+pub fn coins_with(suspects: [Status], status: Status) -> Size {
+  suspects.count(other => other == status)
+}
