@@ -2,13 +2,45 @@
 //
 // A weighing has three results, so k of them can tell at most 3^k explanations apart. `best_load`
 // reaches that limit by sharing the explanations among the results as evenly as it can.
-import ./balance { Place }
-import ./suspects { Status, coins_with }
+import ./balance { Place, Tilt }
+import ./suspects { Status, coins_with, explanations, narrowed }
+
+part strategy_proof
+
+// What a sure win means: one explanation is left, or some fair load leads to a sure win whichever
+// way the scale tips. A result that nothing explains leaves none, and so is no obstacle.
+pub spec fn can_force_win(statuses: [Status], weighings: Int) -> Bool {
+  decreases weighings
+
+  if explanations(statuses) <= 1 { return true }
+  weighings > 0 and any load: List<Place> {
+    is_fair(load, statuses.size)
+      and can_force_win(narrowed(statuses, load, :left_down), weighings - 1)
+      and can_force_win(narrowed(statuses, load, :right_down), weighings - 1)
+      and can_force_win(narrowed(statuses, load, :level), weighings - 1)
+  }
+}
+
+pub spec fn is_fair(load: [Place], coins: Int) -> Bool {
+  load.size == coins and load.count_of(:left) == load.count_of(:right)
+}
+
+// What holds of every position in a game: there are at least three coins, and once the scale has
+// tipped, none of them can be both heavy and light.
+pub spec fn is_reachable(statuses: [Status]) -> Bool {
+  statuses.size >= 3
+    and (statuses.count_of(:heavy_or_light) == 0
+      or statuses.count_of(:maybe_heavy) + statuses.count_of(:maybe_light) == 0)
+}
 
 pub type WeighingCount = Int where 0 <= it <= 4
 
 // Whether the player can name the culprit with this many more weighings, whatever the scale shows.
 pub fn has_sure_win(statuses: [Status], weighings: WeighingCount) -> Bool {
+  claim if is_reachable(statuses) { result == can_force_win(statuses, weighings) }
+
+  proof limit_is_exact(statuses, weighings)
+
   // Until some coin is known to be genuine, an odd number of coins can't be weighed, which wastes a
   // little of the first weighing.
   waste = if coins_with(statuses, :heavy_or_light) == statuses.size { 3 } else { 0 }
@@ -63,6 +95,9 @@ fn plan_after_tilt(heavy: Size, light: Size) -> Plan {
 }
 
 fn plan_for(statuses: [Status]) -> Plan {
+  claim if is_reachable(statuses) { is_good_plan(statuses, result) }
+
+  proof count_by_status(statuses)
   unknown = coins_with(statuses, :heavy_or_light)
   if unknown > 0 {
     return plan_before_tilt(unknown, coins_with(statuses, :genuine))
@@ -73,8 +108,12 @@ fn plan_for(statuses: [Status]) -> Plan {
 
 // The first coins of each status go on the left, and the next on the right.
 fn deal(statuses: [Status], plan: Plan) -> List<Place> {
+  claim result.size == statuses.size and follows(statuses, result, plan)
+
   var load = List<Place>()
   for coin, status in statuses {
+    invariant load.size == coin and follows(statuses[..coin], load, plan)
+
     share = plan.share(status)
     rank = coins_with(statuses[..coin], status)
     load.push(
@@ -92,4 +131,20 @@ fn deal(statuses: [Status], plan: Plan) -> List<Place> {
 }
 
 // A load that keeps a sure win, if there is one. It's empty if only one explanation is left.
-pub fn best_load(statuses: [Status]) -> List<Place> { deal(statuses, plan_for(statuses)) }
+pub fn best_load(statuses: [Status]) -> List<Place> {
+  claim never panics
+  claim result.size == statuses.size
+  claim if is_reachable(statuses) {
+    is_fair(result, statuses.size) and splits_evenly(statuses, result)
+  }
+
+  plan = plan_for(statuses)
+  load = deal(statuses, plan)
+  prove if is_reachable(statuses) {
+    is_fair(load, statuses.size) and splits_evenly(statuses, load)
+  } by {
+    good_plan_splits_evenly(statuses, load, plan)
+  }
+
+  load
+}

@@ -35,6 +35,7 @@ pub fn at_start(coins: Size) -> List<Status> { List.filled(coins, Status.heavy_o
 
 pub fn after(suspects: [Status], load: [Place], tilt: Tilt) -> List<Status> {
   require load.size == suspects.size
+  claim result == narrowed(suspects, load, tilt)
 
   List.filled_by(suspects.size, coin => suspects[coin].after(load[coin], tilt))
 }
@@ -61,5 +62,19 @@ pub fn surviving(coins: Size, record: [Weighing]) -> List<Status> {
 }
 
 pub fn coins_with(suspects: [Status], status: Status) -> Size {
+  claim result == suspects.count_of(status)
+
   suspects.count(other => other == status)
 }
+
+// `after` and `count` as terms for claims.
+pub spec fn narrowed(suspects: [Status], load: [Place], tilt: Tilt) -> [Status] {
+  claim result.size == min(suspects.size, load.size)
+  claim every coin in 0..result.size { result[coin] == suspects[coin].after(load[coin], tilt) }
+
+  last = min(suspects.size, load.size) - 1
+  if last < 0 { return [] }
+  narrowed(suspects[..last], load[..last], tilt) + [suspects[last].after(load[last], tilt)]
+}
+
+pub spec fn explanations(suspects: [Status]) -> Int { suspects.sum(status => status.fault_count()) }
