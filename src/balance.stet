@@ -24,7 +24,11 @@ pub table tilt_for(place: Place, fault: Fault) -> Tilt {
   :aside | _      => :level
 }
 
-pub fn count_at(load: [Place], place: Place) -> Size { load.count(other => other == place) }
+pub fn count_at(load: [Place], place: Place) -> Size {
+  claim result == load.count_of(place)
+
+  load.count(other => other == place)
+}
 
 // Whether this culprit would have given every result in the record.
 pub fn Culprit.explains(self, record: [Weighing]) -> Bool {

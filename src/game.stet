@@ -1,18 +1,18 @@
 // One game, from the first weighing to the accusation.
 import ./balance { Culprit, Place, Tilt, Weighing, count_at }
 import ./opponent
-import ./strategy { WeighingCount }
-import ./suspects { Status }
+import ./strategy { WeighingCount, can_force_win, is_fair, is_reachable }
+import ./suspects { CoinCount, Status, narrowed }
 
 // The puzzles in order. Each allows the fewest weighings that make a win certain.
-pub table Puzzle | title: Str          | coins: Size | weighings: WeighingCount {
-  pocket         | "Pocket change"     | 3           | 2
-  purse          | "The purse"         | 5           | 3
-  till           | "The till"          | 9           | 3
-  dozen          | "The classic dozen" | 12          | 3
-  chest          | "The strongbox"     | 18          | 4
-  treasury       | "The treasury"      | 26          | 4
-  mint           | "The royal mint"    | 39          | 4
+pub table Puzzle | title: Str          | coins: CoinCount | weighings: WeighingCount {
+  pocket         | "Pocket change"     | 3                | 2
+  purse          | "The purse"         | 5                | 3
+  till           | "The till"          | 9                | 3
+  dozen          | "The classic dozen" | 12               | 3
+  chest          | "The strongbox"     | 18               | 4
+  treasury       | "The treasury"      | 26               | 4
+  mint           | "The royal mint"    | 39               | 4
 }
 
 // `rebuttal` is the explanation that the opponent produced. If it had none, the player won.
@@ -25,8 +25,21 @@ pub type Game {
   pub readonly record: List<Weighing> = [],
   pub readonly verdict: Verdict? = none,
 }
+  claim @record.size <= @puzzle.weighings
+  claim every weighing in @record { is_fair(weighing.load, @puzzle.coins) }
+  // The scale never lies.
+  claim any culprit: Culprit { culprit.coin < @puzzle.coins and culprit.explains(@record) }
+  claim is_reachable(suspects.surviving(@puzzle.coins, @record))
 
-pub fn Game.new(puzzle: Puzzle) -> Game { Game { puzzle } }
+pub fn Game.new(puzzle: Puzzle) -> Game {
+  claim result.puzzle == puzzle and result.record.is_empty() and result.verdict is none
+
+  // Every puzzle can be won.
+  claim can_force_win(result.statuses(), puzzle.weighings)
+
+  proof starts_well(puzzle)
+  Game { puzzle }
+}
 
 pub fn Game.weighings_left(self) -> WeighingCount { @puzzle.weighings - @record.size }
 
@@ -44,14 +57,68 @@ pub fn Game.refusal(self, load: [Place]) -> Refusal? {
 // `favorite` breaks ties among the opponent's best answers.
 pub fn Game.weigh(edit self, load: [Place], favorite: Tilt) {
   require load.size == @puzzle.coins
+  claim succeeds
+    == (old @verdict is none
+      and (old @record).size < @puzzle.weighings
+      and is_fair(load, @puzzle.coins)
+      and load.has(:left))
+  claim @puzzle == old @puzzle and @verdict == old @verdict
+  claim if fails { @record == old @record }
+  claim if succeeds {
+    any tilt: Tilt {
+      @record == old @record + [Weighing { load: copy load, tilt }]
+    }
+  }
+
+  // If a sure win survives this result, it would have survived any other.
+  claim if succeeds and can_force_win(@statuses(), @weighings_left()) {
+    every tilt: Tilt {
+      can_force_win(narrowed((old self).statuses(), load, tilt), @weighings_left())
+    }
+  }
 
   if @refusal(load) is some(reason) { fail reason }
-  @record.push(Weighing { load: copy load, tilt: opponent.answer(@statuses(), load, favorite) })
+  statuses = @statuses()
+  tilt = opponent.answer(statuses, load, favorite)
+  spec before = @record
+  @record.push(Weighing { load: copy load, tilt })
+  proof {
+    suspects.one_more_weighing(@puzzle.coins, before, @record)
+    strategy.stays_reachable(statuses, load, tilt)
+    strategy.largest_result_is_hardest(statuses, load, tilt, @puzzle.weighings - @record.size)
+    suspects.is_explained(@puzzle.coins, before)
+    suspects.is_explained(@puzzle.coins, @record)
+  }
 }
 
 // Ends the game.
 pub fn Game.accuse(edit self, accused: Culprit) {
   require @verdict is none, accused.coin < @puzzle.coins
+  claim @puzzle == old @puzzle and @record == old @record and @verdict?.accused == accused
+  claim @is_won()
+    == (accused.explains(@record) and every other: Culprit {
+      if other.explains(@record) and other.coin < @puzzle.coins { other == accused }
+    })
+
+  claim if @verdict?.rebuttal is some(shown) {
+    shown != accused and shown.coin < @puzzle.coins and shown.explains(@record)
+  }
+
+  // The accused coin is shown with its other fault only when no other coin fits.
+  claim if @verdict?.rebuttal?.coin == accused.coin {
+    every other: Culprit {
+      if other.explains(@record) and other.coin < @puzzle.coins { other.coin == accused.coin }
+    }
+  }
 
   @verdict = Verdict { accused, rebuttal: opponent.rebuttal(@statuses(), accused) }
+}
+
+proof fn starts_well(puzzle: Puzzle) {
+  spec statuses = suspects.surviving(puzzle.coins, [])
+  claim is_reachable(statuses) and can_force_win(statuses, puzzle.weighings)
+  claim Culprit { coin: 0, fault: :heavy }.explains([])
+
+  prove every status in statuses { status == :heavy_or_light }
+  strategy.opening_is_winnable(statuses, puzzle.weighings)
 }

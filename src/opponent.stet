@@ -1,14 +1,13 @@
 // The opponent, who never picks a false coin until it has to show one.
 import ./balance { Culprit, Fault, Place, Tilt }
-import ./suspects { Status }
+import ./suspects { Status, explanations, narrowed }
 
 // The result that leaves the most explanations, which is also the one that takes the most further
 // weighings to resolve. `favorite` only breaks ties.
 pub fn answer(statuses: [Status], load: [Place], favorite: Tilt) -> Tilt {
   require load.size == statuses.size
   claim every tilt: Tilt {
-    suspects.count(suspects.after(statuses, load, tilt))
-      <= suspects.count(suspects.after(statuses, load, result))
+    explanations(narrowed(statuses, load, tilt)) <= explanations(narrowed(statuses, load, result))
   }
 
   left = suspects.count(suspects.after(statuses, load, :left_down))
@@ -22,6 +21,14 @@ pub fn answer(statuses: [Status], load: [Place], favorite: Tilt) -> Tilt {
 // An explanation other than the accused, with another coin if there is one.
 pub fn rebuttal(statuses: [Status], accused: Culprit) -> Culprit? {
   require accused.coin < statuses.size
+  claim if result is some(shown) {
+    shown != accused and shown.coin < statuses.size and statuses[shown.coin].allows(shown.fault)
+  }
+
+  claim if result is none { not statuses[accused.coin].allows(accused.fault.opposite) }
+  claim if result is none or result?.coin == accused.coin {
+    every coin, status in statuses { coin == accused.coin or status is :genuine }
+  }
 
   for coin, status in statuses {
     if coin != accused.coin and status is not :genuine {

@@ -290,3 +290,44 @@ proof fn limit_is_exact(statuses: [Status], weighings: Int) {
     if is_within_limit(statuses, weighings) { limit_is_reached(statuses, weighings) }
   }
 }
+
+pub proof fn opening_is_winnable(statuses: [Status], weighings: Int) {
+  require every status in statuses { status == :heavy_or_light }
+  require 3 <= statuses.size <= 1 << 48, 2 * statuses.size + 3 <= 3.power(weighings)
+  claim is_reachable(statuses) and can_force_win(statuses, weighings)
+
+  count_by_status(statuses)
+  limit_is_exact(statuses, weighings)
+}
+
+// If the player can still win after the result that leaves the most, they can after any result.
+pub proof fn largest_result_is_hardest(
+  statuses: [Status],
+  load: [Place],
+  largest: Tilt,
+  weighings: Int,
+) {
+  require is_reachable(statuses), load.size == statuses.size <= 1 << 48
+  require every tilt: Tilt {
+    explanations(narrowed(statuses, load, tilt)) <= explanations(narrowed(statuses, load, largest))
+  }
+
+  claim if explanations(statuses) > 0 { explanations(narrowed(statuses, load, largest)) > 0 }
+  claim if can_force_win(narrowed(statuses, load, largest), weighings) {
+    every tilt: Tilt { can_force_win(narrowed(statuses, load, tilt), weighings) }
+  }
+
+  results_share_explanations(statuses, load)
+  prove every tilt: Tilt {
+    if can_force_win(narrowed(statuses, load, largest), weighings) {
+      can_force_win(narrowed(statuses, load, tilt), weighings)
+    }
+  } by {
+    stays_reachable(statuses, load, tilt)
+    stays_reachable(statuses, load, largest)
+    limit_is_exact(narrowed(statuses, load, tilt), weighings)
+    limit_is_exact(narrowed(statuses, load, largest), weighings)
+    count_by_status(statuses)
+    count_by_status(narrowed(statuses, load, tilt))
+  }
+}

@@ -1,6 +1,9 @@
 // What the results so far say about each coin. A list of *suspects* has the status of each coin.
 import ./balance { Culprit, Fault, Place, Tilt, Weighing, tilt_for }
 
+// Fewer coins have no solution, and more need a fifth weighing.
+pub type CoinCount = Int where 3 <= it <= 39
+
 pub type Status = heavy_or_light | maybe_heavy | maybe_light | genuine
 
 table status_of(may_be_heavy: Bool, may_be_light: Bool) -> Status {
@@ -44,7 +47,8 @@ pub fn after(suspects: [Status], load: [Place], tilt: Tilt) -> List<Status> {
 pub fn count(suspects: [Status]) -> Int { suspects.sum(status => status.fault_count()) }
 
 // The suspects that survive a whole record.
-pub fn surviving(coins: Size, record: [Weighing]) -> List<Status> {
+pub fn surviving(coins: CoinCount, record: [Weighing]) -> List<Status> {
+  claim never panics
   claim result.size == coins
   claim every coin in 0..coins {
     every fault: Fault {
@@ -78,3 +82,35 @@ pub spec fn narrowed(suspects: [Status], load: [Place], tilt: Tilt) -> [Status] 
 }
 
 pub spec fn explanations(suspects: [Status]) -> Int { suspects.sum(status => status.fault_count()) }
+
+pub proof fn one_more_weighing(coins: CoinCount, record: [Weighing], longer: [Weighing]) {
+  require longer.size == record.size + 1, longer[..record.size] == record
+  require longer[record.size].load.size == coins
+
+  spec last = longer[record.size]
+  claim surviving(coins, longer) == narrowed(surviving(coins, record), last.load, last.tilt)
+
+  prove every culprit: Culprit {
+    if culprit.coin < coins {
+      culprit.explains(longer)
+        == (culprit.explains(record)
+          and tilt_for(last.load[culprit.coin], culprit.fault) == last.tilt)
+    }
+  }
+
+  prove every coin in 0..coins {
+    surviving(coins, longer)[coin]
+      == surviving(coins, record)[coin].after(last.load[coin], last.tilt)
+  }
+}
+
+proof fn has_suspect(suspects: [Status]) {
+  claim (explanations(suspects) > 0) == any status in suspects { status != :genuine }
+}
+
+pub proof fn is_explained(coins: CoinCount, record: [Weighing]) {
+  claim (explanations(surviving(coins, record)) > 0)
+    == any culprit: Culprit { culprit.coin < coins and culprit.explains(record) }
+
+  has_suspect(surviving(coins, record))
+}
