@@ -1,0 +1,102 @@
+// The record of results: a column for each coin, and a row for each weighing.
+import extra/tui { Frame, Run, Style }
+import ./balance { Place, Tilt, count_at }
+import ./bench { Bench }
+import ./game { Game }
+import ./look { faint, plain, place_style }
+
+const label_width = 7
+const note_width = 18
+
+// Where the columns are. `pitch` is the distance from one coin's to the next.
+data Grid { left: Int, pitch: Int, coins: Size }
+
+fn Grid.fitting(columns: Size, coins: Size) -> Grid {
+  pitch = ((columns - label_width - note_width) / coins).clamp(1, 4)
+  width = Grid { left: 0, pitch, coins }.column(coins) + note_width
+  Grid { left: max((columns - width) / 2, 0), pitch, coins }
+}
+
+// Columns that touch are set in groups of three, so that the eye can follow them.
+fn Grid.column(self, coin: Size) -> Int {
+  @left + label_width + coin * @pitch + if @pitch == 1 { coin / 3 } else { 0 }
+}
+
+fn Grid.is_wide(self) -> Bool { @pitch >= 3 }
+
+fn Grid.put_row(self, edit frame: Frame, row: Int, label: Run, cell: fn(Size) -> Run, note: Run) {
+  frame.put_row(@left, row, [label])
+  for coin in 0..@coins { frame.put_row(@column(coin), row, [cell(coin)]) }
+  frame.put_row(@column(@coins) + 1, row, [note])
+}
+
+fn run(text: Str, style: Style) -> Run { Run { text, style } }
+
+table pan_letter(place: Place) -> Str {
+  :left  => "L"
+  :right => "R"
+  :aside => "·"
+}
+
+table movement(place: Place, tilt: Tilt) -> Str {
+  :aside | _           => "·"
+  _      | :level      => "="
+  :left  | :left_down  => "▼"
+  :right | :right_down => "▼"
+  _      | _           => "▲"
+}
+
+table result_text(tilt: Tilt) -> Str {
+  :left_down  => "left pan sank"
+  :right_down => "right pan sank"
+  :level      => "level"
+}
+
+// A coin that's on a pan leaves only its name behind.
+fn put_coins(edit frame: Frame, grid: Grid, load: [Place]) {
+  for coin, place in load {
+    style = if place is :aside { look.gold_coin } else { place_style(place) }
+    margin = if grid.pitch == 4 { " " } else { "" }
+    frame.put(grid.column(coin) - margin.size, 0, "{margin}{look.coin_key(coin)}{margin}", style)
+  }
+}
+
+fn put_record(edit frame: Frame, grid: Grid, game: Game) {
+  for index, weighing in game.record {
+    grid.put_row(
+      edit frame,
+      index + 1,
+      run("no. {index + 1}", plain),
+      coin => {
+        place = weighing.load[coin]
+        pan = if grid.is_wide() and place is not :aside { pan_letter(place) } else { "" }
+        run("{pan}{movement(place, weighing.tilt)}", place_style(place))
+      },
+      run(result_text(weighing.tilt), plain),
+    )
+  }
+
+  for index in game.record.size..game.puzzle.weighings {
+    frame.put(grid.left, index + 1, "no. {index + 1}", faint)
+  }
+}
+
+fn put_load(edit frame: Frame, grid: Grid, row: Int, load: [Place]) {
+  grid.put_row(
+    edit frame,
+    row,
+    run("no. {row}", look.strong),
+    coin => run(pan_letter(load[coin]), place_style(load[coin])),
+    run("{count_at(load, :left)} against {count_at(load, :right)}", faint),
+  )
+}
+
+pub fn height(game: Game) -> Size { game.puzzle.weighings + 2 }
+
+pub fn draw_play(edit frame: Frame, bench: Bench) {
+  (game, load) = (bench.game, bench.load())
+  grid = Grid.fitting(frame.columns, game.puzzle.coins)
+  put_coins(edit frame, grid, load)
+  put_record(edit frame, grid, game)
+  if game.weighings_left() > 0 { put_load(edit frame, grid, game.record.size + 1, load) }
+}

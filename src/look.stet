@@ -1,0 +1,21 @@
+// The names and colors that the parts of the screen share.
+import extra/tui { Style }
+import ./balance { Place }
+
+// Each coin is known by the key that picks it up.
+const coin_keys = "abcdefghijklmnopqrstuvwxyzABCDEFGHIJKLM"
+
+pub fn coin_key(coin: Size) -> Char { Char(coin_keys[coin]) }
+
+pub const plain = Style {}
+pub const faint = Style { dim: true }
+pub const strong = Style { bold: true }
+pub const brass = Style { color: :numbered(178) }
+pub const alarm = Style { color: :red, bold: true }
+pub const gold_coin = Style { color: :numbered(16), background: :numbered(220) }
+
+pub table place_style(place: Place) -> Style {
+  :left  => Style { color: :cyan, bold: true }
+  :right => Style { color: :magenta, bold: true }
+  :aside => faint
+}

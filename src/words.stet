@@ -1,0 +1,32 @@
+// What the opponent says to the player.
+import ./balance { Tilt }
+import ./bench { Bench }
+import ./game { Refusal }
+
+table refusal_text(reason: Refusal) -> Str {
+  :game_over         => "This game is over."
+  :no_weighings_left => "You have no weighings left."
+  :empty_pans        => "The pans are empty. Press a coin's letter to load it."
+  :uneven_pans       => "Put the same number of coins on each pan. That one was free."
+}
+
+table result_text(tilt: Tilt) -> Str {
+  :left_down  => "I think I'll let the left pan sink."
+  :right_down => "It suits me best if the right pan sinks."
+  :level      => "Let's say that they balance."
+}
+
+pub fn during_play(bench: Bench) -> Text {
+  match bench.notice {
+    some(:refused(reason)) => refusal_text(reason)
+    some(:weighed(tilt)) => "{result_text(tilt)} {prompt(bench)}"
+    none => prompt(bench)
+  }
+}
+
+fn prompt(bench: Bench) -> Text {
+  match bench.tool {
+    :left_pan => "Type letters to load the LEFT pan, then Space for the right."
+    :right_pan => "Type letters to load the RIGHT pan, then Enter to weigh."
+  }
+}
