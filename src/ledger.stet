@@ -1,8 +1,8 @@
 // The record of results: a column for each coin, and a row for each weighing.
 import extra/tui { Frame, Run, Style }
-import ./balance { Place, Tilt, count_at }
+import ./balance { Culprit, Place, Tilt, count_at }
 import ./bench { Bench }
-import ./game { Game }
+import ./game { Game, Verdict }
 import ./look { faint, plain, place_style }
 
 const label_width = 7
@@ -53,9 +53,16 @@ table result_text(tilt: Tilt) -> Str {
 }
 
 // A coin that's on a pan leaves only its name behind.
-fn put_coins(edit frame: Frame, grid: Grid, load: [Place]) {
+fn put_coins(edit frame: Frame, grid: Grid, load: [Place], accused: Size? = none) {
   for coin, place in load {
-    style = if place is :aside { look.gold_coin } else { place_style(place) }
+    style = if accused == coin {
+      look.accused_coin
+    } else if place is :aside {
+      look.gold_coin
+    } else {
+      place_style(place)
+    }
+
     margin = if grid.pitch == 4 { " " } else { "" }
     frame.put(grid.column(coin) - margin.size, 0, "{margin}{look.coin_key(coin)}{margin}", style)
   }
@@ -96,7 +103,28 @@ pub fn height(game: Game) -> Size { game.puzzle.weighings + 2 }
 pub fn draw_play(edit frame: Frame, bench: Bench) {
   (game, load) = (bench.game, bench.load())
   grid = Grid.fitting(frame.columns, game.puzzle.coins)
-  put_coins(edit frame, grid, load)
+  put_coins(edit frame, grid, load, bench.accused_coin())
   put_record(edit frame, grid, game)
   if game.weighings_left() > 0 { put_load(edit frame, grid, game.record.size + 1, load) }
+}
+
+// The record, with the coin that turned out to be false picked out, so that the player can check
+// it.
+pub fn draw_verdict(edit frame: Frame, game: Game, verdict: Verdict) {
+  culprit = verdict.rebuttal else verdict.accused
+  grid = Grid.fitting(frame.columns, game.puzzle.coins)
+  put_coins(edit frame, grid, List.filled(game.puzzle.coins, Place.aside), culprit.coin)
+  put_record(edit frame, grid, game)
+  put_culprit(edit frame, grid, game.puzzle.weighings + 1, culprit)
+}
+
+fn put_culprit(edit frame: Frame, grid: Grid, row: Int, culprit: Culprit) {
+  sign = if culprit.fault is :heavy { "+" } else { "-" }
+  grid.put_row(
+    edit frame,
+    row,
+    run("false", look.alarm),
+    coin => run(if coin == culprit.coin { sign } else { "" }, look.alarm),
+    run("{look.coin_key(culprit.coin)} is {culprit.fault.name}", look.alarm),
+  )
 }

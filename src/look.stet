@@ -12,6 +12,8 @@ pub const faint = Style { dim: true }
 pub const strong = Style { bold: true }
 pub const brass = Style { color: :numbered(178) }
 pub const alarm = Style { color: :red, bold: true }
+pub const success = Style { color: :green, bold: true }
+pub const accused_coin = Style { color: :numbered(231), background: :numbered(160), bold: true }
 pub const gold_coin = Style { color: :numbered(16), background: :numbered(220) }
 
 pub table place_style(place: Place) -> Style {

@@ -1,7 +1,8 @@
 // What the screen shows, and what each key does.
 import extra/term_ui as ui
+import extra/tui { Style }
 import ./app { App }
-import ./game { Game }
+import ./game { Game, Verdict }
 import ./ledger
 import ./look
 import ./words
@@ -9,15 +10,46 @@ import ./words
 // This runs again after every key or timer, so it changes the state only inside a handler.
 pub fn show(edit state: App) {
   title_bar(state.bench.game)
-  ui.spacer()
-  ui.canvas(height: :fixed(ledger.height(state.bench.game)), (edit frame) => {
-    ledger.draw_play(edit frame, state.bench)
-  })
+  match state.bench.game.verdict {
+    none => play_screen(edit state)
+    some(verdict) => verdict_screen(edit state, verdict)
+  }
 
-  style = if state.bench.notice is some(:refused(_)) { look.alarm } else { look.plain }
-  ui.text(words.during_play(state.bench), style: style, align: :center)
-  play_keys(edit state)
   ui.key_help()
+}
+
+fn play_screen(edit state: App) {
+  bench = state.bench
+  ui.spacer()
+  ui.canvas(
+    height: :fixed(ledger.height(bench.game)),
+    (edit frame) => ledger.draw_play(edit frame, bench),
+  )
+  message(
+    words.during_play(bench),
+    if bench.notice is some(:refused(_)) { look.alarm } else { look.plain },
+  )
+  play_keys(edit state)
+}
+
+fn verdict_screen(edit state: App, verdict: Verdict) {
+  game = state.bench.game
+  ui.spacer()
+  ui.canvas(
+    height: :fixed(ledger.height(game)),
+    (edit frame) => ledger.draw_verdict(edit frame, game, verdict),
+  )
+  message(words.verdict_text(game, verdict), if game.is_won() { look.success } else { look.strong })
+  if ui.is_pressed(:char('r'), help: "retry") { state.retry() }
+  if ui.is_pressed(:escape, help: "quit") { ui.quit() }
+}
+
+// Its height is fixed, so that the screen doesn't jump as the words change.
+fn message(text: Str, style: Style) {
+  ui.column(height: :fixed(3), padding: (1, 0), () => {
+    ui.spacer()
+    ui.text(text, style: style, align: :center)
+  })
 }
 
 fn title_bar(game: Game) {
@@ -39,6 +71,10 @@ fn play_keys(edit state: App) {
   if ui.is_pressed(:left) { state.bench.choose(:left_pan) }
   if ui.is_pressed(:right) { state.bench.choose(:right_pan) }
   if ui.is_pressed(:backspace, help: "take back") { state.bench.take_back() }
-  if ui.is_pressed(:enter, help: "weigh") { state.weigh() }
+  is_accusing = state.bench.tool is :accusing(_)
+  if ui.is_pressed(:enter, help: if is_accusing { "confirm" } else { "weigh" }) { state.confirm() }
+  if ui.is_pressed(:char('!'), help: "accuse") { state.bench.choose(:accusing(:nobody)) }
+  if ui.is_pressed(:char('+')) { state.bench.name_fault(:heavy) }
+  if ui.is_pressed(:char('-')) { state.bench.name_fault(:light) }
   if ui.is_pressed(:escape, help: "quit") { ui.quit() }
 }

@@ -1,13 +1,18 @@
 // A Session runs the view with no terminal.
 import extra/tui { Frame }
+import ./bench { Bench }
+import ./game { Puzzle }
+import ./model
 
 const backspace = "\x7f"
 const right_arrow = "\x1b[C"
 
 type Player { state: App, session: ui.Session }
 
-fn Player.new(size: (Int, Int) = (80, 24)) -> Player {
-  Player { state: App.new(1), session: ui.Session.new(size) }
+fn Player.new(puzzle: Puzzle = :dozen, size: (Int, Int) = (80, 24)) -> Player {
+  var state = App.new(1)
+  state.bench = Bench.new(puzzle)
+  Player { state, session: ui.Session.new(size) }
 }
 
 fn Player.frame(edit self) -> Frame {
@@ -51,3 +56,39 @@ test "uneven or empty pans are refused, and cost nothing" {
 }
 
 test "a letter beyond the last coin does nothing" { expect screen_after("mzA") == screen_after("") }
+
+// These solve three coins whatever the results.
+const solving_three = "a c\rb c\r"
+
+// The keys that name the first explanation that fits the record.
+fn Player.deduction(self) -> Text {
+  game = @state.bench.game
+  culprit = model.explanations(game.puzzle.coins, game.record)[0]
+  "{look.coin_key(culprit.coin)}{if culprit.fault is :heavy { "+" } else { "-" }}\r"
+}
+
+test "the last weighing leads to the accusation, and the only explanation wins" {
+  var player = Player(:pocket)
+  expect player.press(solving_three).contains("ACCUSE")
+  expect player.press(" ").contains("ACCUSE")
+  expect player.press(player.deduction()).contains("You win!")
+}
+
+test "a lucky guess is answered with another coin" {
+  screen = screen_after("ab cd\r!e+\r")
+  expect screen.contains("You lose. It could have been true") and screen.contains("f is heavy")
+}
+
+test "a coin that the record has cleared is answered too" {
+  expect screen_after("ab cd\r!a-\r").contains("The record rules out that coin a is light")
+}
+
+test "an accusation isn't made until it's complete and confirmed" {
+  var player = Player()
+  expect player.press("!\rc\r").contains("Is coin c heavy")
+  expect player.press("+-").contains("You say that coin c is light")
+  expect player.press(backspace.repeat(3)).contains("LEFT pan")
+  expect player.state.bench.game.verdict is none and player.state.bench.game.record.is_empty()
+}
+
+test "r starts the same puzzle again" { expect screen_after("a b\r!a+\rr") == screen_after("") }

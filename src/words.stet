@@ -1,7 +1,8 @@
 // What the opponent says to the player.
-import ./balance { Tilt }
+import ./balance { Culprit, Tilt }
 import ./bench { Bench }
-import ./game { Refusal }
+import ./game { Game, Refusal, Verdict }
+import ./look { coin_key }
 
 table refusal_text(reason: Refusal) -> Str {
   :game_over         => "This game is over."
@@ -28,5 +29,24 @@ fn prompt(bench: Bench) -> Text {
   match bench.tool {
     :left_pan => "Type letters to load the LEFT pan, then Space for the right."
     :right_pan => "Type letters to load the RIGHT pan, then Enter to weigh."
+    :accusing(:nobody) => "Which coin do you ACCUSE? Press its letter."
+    :accusing(:coin(coin)) => "Is coin {coin_key(coin)} heavy (+) or light (-)?"
+    :accusing(:ready(culprit)) =>
+      "You say that {charge(culprit)}. Press Enter to end the game on that."
   }
+}
+
+fn charge(culprit: Culprit) -> Text { "coin {coin_key(culprit.coin)} is {culprit.fault.name}" }
+
+pub fn verdict_text(game: Game, verdict: Verdict) -> Text {
+  accused = charge(verdict.accused)
+  shown =
+    verdict.rebuttal else return "You win! I admit it: {accused}. Nothing else fits the record."
+  excuse = if verdict.accused.explains(game.record) {
+    "It could have been true that {accused}, but you didn't prove it."
+  } else {
+    "The record rules out that {accused}."
+  }
+
+  "You lose. {excuse} I say {charge(shown)}, and that fits every result."
 }
