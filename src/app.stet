@@ -2,11 +2,25 @@
 import random
 import ./balance { Tilt }
 import ./bench { Bench }
+import ./drawing { swing_frames }
 
-pub type App { pub bench: Bench, rng: random.Rng }
+pub type App {
+  pub bench: Bench,
+  // How much of the beam's latest swing has been shown.
+  pub readonly frames_done: Int = swing_frames,
+  rng: random.Rng,
+}
 
 pub fn App.new(seed: Int) -> App { App { bench: Bench.new(:dozen), rng: random.new(seed) } }
 
 pub fn App.retry(edit self) { @bench = Bench.new(@bench.game.puzzle) }
 
-pub fn App.confirm(edit self) { @bench.confirm(Tilt.all[@rng.below(Tilt.all.size)]) }
+pub fn App.confirm(edit self) {
+  weighed = @bench.game.record.size
+  @bench.confirm(Tilt.all[@rng.below(Tilt.all.size)])
+  if @bench.game.record.size > weighed { @frames_done = 0 }
+}
+
+pub fn App.is_swinging(self) -> Bool { @frames_done < swing_frames }
+
+pub fn App.advance_swing(edit self) { @frames_done += 1 }

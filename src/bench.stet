@@ -34,6 +34,8 @@ pub fn Bench.load(self) -> List<Place> {
   List.filled_by(@game.puzzle.coins, coin => @place_of(coin))
 }
 
+pub fn Bench.is_loading(self) -> Bool { not @loaded.is_empty() }
+
 // When the weighings are used up, asking for a pan leads to the accusation instead.
 pub fn Bench.choose(edit self, tool: Tool) {
   is_spent = @game.weighings_left() == 0 and tool is :left_pan | :right_pan

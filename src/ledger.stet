@@ -13,7 +13,7 @@ data Grid { left: Int, pitch: Int, coins: Size }
 
 fn Grid.fitting(columns: Size, coins: Size) -> Grid {
   pitch = ((columns - label_width - note_width) / coins).clamp(1, 4)
-  width = Grid { left: 0, pitch, coins }.column(coins) + note_width
+  width = Grid { left: 0, pitch, coins }.width()
   Grid { left: max((columns - width) / 2, 0), pitch, coins }
 }
 
@@ -21,6 +21,8 @@ fn Grid.fitting(columns: Size, coins: Size) -> Grid {
 fn Grid.column(self, coin: Size) -> Int {
   @left + label_width + coin * @pitch + if @pitch == 1 { coin / 3 } else { 0 }
 }
+
+fn Grid.width(self) -> Int { @column(@coins) + note_width - @left }
 
 fn Grid.is_wide(self) -> Bool { @pitch >= 3 }
 
@@ -96,6 +98,10 @@ fn put_load(edit frame: Frame, grid: Grid, row: Int, load: [Place]) {
     coin => run(pan_letter(load[coin]), place_style(load[coin])),
     run("{count_at(load, :left)} against {count_at(load, :right)}", faint),
   )
+}
+
+pub fn min_columns(game: Game) -> Int {
+  Grid { left: 0, pitch: 1, coins: game.puzzle.coins }.width()
 }
 
 pub fn height(game: Game) -> Size { game.puzzle.weighings + 2 }

@@ -11,6 +11,7 @@ pub const plain = Style {}
 pub const faint = Style { dim: true }
 pub const strong = Style { bold: true }
 pub const brass = Style { color: :numbered(178) }
+pub const chain = Style { color: :numbered(244) }
 pub const alarm = Style { color: :red, bold: true }
 pub const success = Style { color: :green, bold: true }
 pub const accused_coin = Style { color: :numbered(231), background: :numbered(160), bold: true }

@@ -2,13 +2,28 @@
 import extra/term_ui as ui
 import extra/tui { Style }
 import ./app { App }
+import ./balance { Weighing }
+import ./drawing
 import ./game { Game, Verdict }
 import ./ledger
 import ./look
 import ./words
 
+const min_columns = 60
+const min_rows = 22
+const frame_time = 33ms
+
 // This runs again after every key or timer, so it changes the state only inside a handler.
 pub fn show(edit state: App) {
+  ui.with_size((columns, rows) => {
+    needed = max(min_columns, ledger.min_columns(state.bench.game))
+    if columns >= needed and rows >= min_rows { return screen(edit state) }
+    ui.text("Make this window at least {needed} by {min_rows}, or press Ctrl-C to quit.")
+  })
+}
+
+fn screen(edit state: App) {
+  if state.is_swinging() and ui.every("swing", frame_time) { state.advance_swing() }
   title_bar(state.bench.game)
   match state.bench.game.verdict {
     none => play_screen(edit state)
@@ -20,7 +35,13 @@ pub fn show(edit state: App) {
 
 fn play_screen(edit state: App) {
   bench = state.bench
-  ui.spacer()
+  if bench.is_loading() {
+    // The beam is held level until the player asks to weigh.
+    scale(Weighing { load: bench.load(), tilt: :level }, drawing.swing_frames)
+  } else {
+    scale(bench.game.record.last(), state.frames_done)
+  }
+
   ui.canvas(
     height: :fixed(ledger.height(bench.game)),
     (edit frame) => ledger.draw_play(edit frame, bench),
@@ -34,7 +55,7 @@ fn play_screen(edit state: App) {
 
 fn verdict_screen(edit state: App, verdict: Verdict) {
   game = state.bench.game
-  ui.spacer()
+  scale(game.record.last(), state.frames_done)
   ui.canvas(
     height: :fixed(ledger.height(game)),
     (edit frame) => ledger.draw_verdict(edit frame, game, verdict),
@@ -42,6 +63,21 @@ fn verdict_screen(edit state: App, verdict: Verdict) {
   message(words.verdict_text(game, verdict), if game.is_won() { look.success } else { look.strong })
   if ui.is_pressed(:char('r'), help: "retry") { state.retry() }
   if ui.is_pressed(:escape, help: "quit") { ui.quit() }
+}
+
+// With no weighing, the pans are empty.
+fn scale(shown: Weighing?, frames_done: Int) {
+  ui.canvas((edit frame) => {
+    weighing = shown else Weighing { load: [], tilt: :level }
+    drawing.draw(
+      edit frame,
+      weighing.load,
+      drawing.lean(weighing.tilt, frames_done),
+      _ => look.gold_coin,
+    )
+  })
+
+  ui.label("")
 }
 
 // Its height is fixed, so that the screen doesn't jump as the words change.

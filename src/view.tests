@@ -92,3 +92,23 @@ test "an accusation isn't made until it's complete and confirmed" {
 }
 
 test "r starts the same puzzle again" { expect screen_after("a b\r!a+\rr") == screen_after("") }
+
+test "the beam swings after a weighing, and then the screen is still" {
+  var player = Player()
+  start = player.press("abcdef ghijkl\r")
+  for _ in 0..drawing.swing_frames {
+    player.session.advance(frame_time)
+    _ = player.frame()
+  }
+
+  expect player.press("") != start and player.session.next_timeout() is none
+}
+
+test "a window that's too small says so, and the game is there when it grows" {
+  var player = Player(:mint)
+  before = player.press("ab M")
+  player.session.resize(each((76, 24), (80, 21)))
+  expect player.press("").contains("at least 77 by 22")
+  player.session.resize((80, 24))
+  expect player.press("") == before
+}

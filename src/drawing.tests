@@ -1,0 +1,29 @@
+fn picture(size: (Int, Int), load: [Place], tilt: Tilt) -> Text {
+  var frame = Frame.new(size)
+  draw(edit frame, load, lean(tilt, swing_frames), _ => look.plain)
+  frame.text()
+}
+
+fn row_of(text: Str, word: Str) -> Int? { text.lines().find_where(line => line.contains(word)) }
+
+test "the pan that sank is drawn lower" {
+  tilt = each(Tilt.all)
+  text = picture(each((60, min_rows), (80, 13), (200, 50)), [:left, :right, :aside], tilt)
+  (some(left), some(right)) = (row_of(text, "left"), row_of(text, "right")) else panic("no pan")
+  expect (left > right) == (tilt is :left_down) and (left < right) == (tilt is :right_down)
+}
+
+test "every coin on a pan can be seen, however many there are" {
+  count = each(1..=39)
+  text = picture(each((60, min_rows), (80, 13)), List.filled(count, Place.left), each(Tilt.all))
+  letters = text.replace("left", "").replace("right", "")
+  for coin in 0..39 {
+    expect letters.count("{look.coin_key(coin)}") == Int(coin < count)
+  }
+}
+
+test "the beam starts level, and never swings past its stops" {
+  tilt = each(Tilt.all)
+  expect lean(tilt, 0) == 0.0
+  for frames_done in 0..=swing_frames { expect lean(tilt, frames_done).abs() <= 1.0 }
+}
