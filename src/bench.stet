@@ -2,25 +2,34 @@
 // does.
 import ./balance { Culprit, Fault, Place, Tilt }
 import ./game { Game, Puzzle, Refusal }
+import ./strategy
+import ./suspects { Status }
 
 // What pressing a coin's key does.
-pub type Tool = left_pan | right_pan | accusing(Accusation)
+pub type Tool = left_pan | right_pan | marking(Status) | accusing(Accusation)
 
 // An accusation is made a piece at a time, and counts only when it's confirmed.
 pub type Accusation = nobody | coin(Size) | ready(Culprit)
 
 // The outcome of the last action, if it needs explaining.
-pub type Notice = weighed(Tilt) | refused(Refusal)
+pub type Notice = weighed(Tilt) | refused(Refusal) | hinted(Hint)
+
+pub type Hint = marks_set | pans_loaded | solved | hopeless
 
 pub type Bench {
   pub readonly game: Game,
   pub readonly tool: Tool = :left_pan,
   pub readonly notice: Notice? = none,
+  // What the player believes of each coin, which may be wrong. The game never looks at it.
+  pub readonly marks: List<Status>,
+  pub readonly used_hint: Bool = false,
   // The coins on the pans, in the order that they were put there.
   loaded: List<(Size, Place)> = [],
 }
 
-pub fn Bench.new(puzzle: Puzzle) -> Bench { Bench { game: Game.new(puzzle) } }
+pub fn Bench.new(puzzle: Puzzle) -> Bench {
+  Bench { game: Game.new(puzzle), marks: suspects.at_start(puzzle.coins) }
+}
 
 fn Bench.place_of(self, coin: Size) -> Place {
   if @loaded.first_where(((other, _)) => other == coin) is some((_, place)) {
@@ -54,6 +63,7 @@ pub fn Bench.touch(edit self, coin: Size) {
   match @tool {
     :left_pan => @toggle_on_pan(coin, :left)
     :right_pan => @toggle_on_pan(coin, :right)
+    :marking(mark) => @marks[coin] = if @marks[coin] == mark { :heavy_or_light } else { mark }
     :accusing(_) => @tool = :accusing(:coin(coin))
   }
 }
@@ -87,8 +97,34 @@ pub fn Bench.accused_coin(self) -> Size? {
   }
 }
 
+// Names the fault of the coin that's being accused, or else starts marking coins with it.
 pub fn Bench.name_fault(edit self, fault: Fault) {
-  if @accused_coin() is some(coin) { @choose(:accusing(:ready(Culprit { coin, fault }))) }
+  @choose(match @accused_coin() {
+    some(coin) => :accusing(:ready(Culprit { coin, fault }))
+    none => :marking(if fault is :heavy { :maybe_heavy } else { :maybe_light })
+  })
+}
+
+// A first hint puts the marks right, and a second loads a winning weighing.
+pub fn Bench.hint(edit self) {
+  statuses = @game.statuses()
+  var hint = Hint.hopeless
+  if suspects.count(statuses) == 1 {
+    hint = :solved
+  } else if strategy.has_sure_win(statuses, @game.weighings_left()) {
+    hint = if @marks == statuses { :pans_loaded } else { :marks_set }
+  }
+
+  if hint is :pans_loaded { @set_load(strategy.best_load(statuses)) }
+  @choose(if hint is :solved { :accusing(:nobody) } else { :left_pan })
+  (@marks, @used_hint, @notice) = (statuses, true, :hinted(hint))
+}
+
+fn Bench.set_load(edit self, load: [Place]) {
+  @loaded.clear()
+  for coin, place in load {
+    if place is not :aside { @loaded.push((coin, place)) }
+  }
 }
 
 // Makes the accusation if it's complete, or weighs if none is under way. `favorite` breaks ties

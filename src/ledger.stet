@@ -4,6 +4,7 @@ import ./balance { Culprit, Place, Tilt, count_at }
 import ./bench { Bench }
 import ./game { Game, Verdict }
 import ./look { faint, plain, place_style }
+import ./suspects { Status }
 
 const label_width = 7
 const note_width = 18
@@ -55,12 +56,12 @@ table result_text(tilt: Tilt) -> Str {
 }
 
 // A coin that's on a pan leaves only its name behind.
-fn put_coins(edit frame: Frame, grid: Grid, load: [Place], accused: Size? = none) {
+fn put_coins(edit frame: Frame, grid: Grid, load: [Place], marks: [Status], accused: Size? = none) {
   for coin, place in load {
     style = if accused == coin {
       look.accused_coin
     } else if place is :aside {
-      look.gold_coin
+      look.coin_style(marks[coin])
     } else {
       place_style(place)
     }
@@ -100,6 +101,23 @@ fn put_load(edit frame: Frame, grid: Grid, row: Int, load: [Place]) {
   )
 }
 
+table status_sign(status: Status) -> Run {
+  :heavy_or_light => run("±", look.brass)
+  :maybe_heavy    => run("+", Style { color: :numbered(202), bold: true })
+  :maybe_light    => run("-", Style { color: :numbered(39), bold: true })
+  :genuine        => run("=", faint)
+}
+
+fn put_marks(edit frame: Frame, grid: Grid, row: Int, bench: Bench) {
+  grid.put_row(
+    edit frame,
+    row,
+    run("marks", if bench.tool is :marking(_) { look.strong } else { faint }),
+    coin => status_sign(bench.marks[coin]),
+    run("", plain),
+  )
+}
+
 pub fn min_columns(game: Game) -> Int {
   Grid { left: 0, pitch: 1, coins: game.puzzle.coins }.width()
 }
@@ -109,9 +127,10 @@ pub fn height(game: Game) -> Size { game.puzzle.weighings + 2 }
 pub fn draw_play(edit frame: Frame, bench: Bench) {
   (game, load) = (bench.game, bench.load())
   grid = Grid.fitting(frame.columns, game.puzzle.coins)
-  put_coins(edit frame, grid, load, bench.accused_coin())
+  put_coins(edit frame, grid, load, bench.marks, bench.accused_coin())
   put_record(edit frame, grid, game)
   if game.weighings_left() > 0 { put_load(edit frame, grid, game.record.size + 1, load) }
+  put_marks(edit frame, grid, game.puzzle.weighings + 1, bench)
 }
 
 // The record, with the coin that turned out to be false picked out, so that the player can check
@@ -119,7 +138,13 @@ pub fn draw_play(edit frame: Frame, bench: Bench) {
 pub fn draw_verdict(edit frame: Frame, game: Game, verdict: Verdict) {
   culprit = verdict.rebuttal else verdict.accused
   grid = Grid.fitting(frame.columns, game.puzzle.coins)
-  put_coins(edit frame, grid, List.filled(game.puzzle.coins, Place.aside), culprit.coin)
+  put_coins(
+    edit frame,
+    grid,
+    List.filled(game.puzzle.coins, Place.aside),
+    game.statuses(),
+    culprit.coin,
+  )
   put_record(edit frame, grid, game)
   put_culprit(edit frame, grid, game.puzzle.weighings + 1, culprit)
 }

@@ -1,6 +1,7 @@
 // The names and colors that the parts of the screen share.
 import extra/tui { Style }
 import ./balance { Place }
+import ./suspects { Status }
 
 // Each coin is known by the key that picks it up.
 const coin_keys = "abcdefghijklmnopqrstuvwxyzABCDEFGHIJKLM"
@@ -15,10 +16,17 @@ pub const chain = Style { color: :numbered(244) }
 pub const alarm = Style { color: :red, bold: true }
 pub const success = Style { color: :green, bold: true }
 pub const accused_coin = Style { color: :numbered(231), background: :numbered(160), bold: true }
-pub const gold_coin = Style { color: :numbered(16), background: :numbered(220) }
 
 pub table place_style(place: Place) -> Style {
   :left  => Style { color: :cyan, bold: true }
   :right => Style { color: :magenta, bold: true }
   :aside => faint
+}
+
+// A coin takes the color of what's believed of it.
+pub table coin_style(status: Status) -> Style {
+  :heavy_or_light => Style { color: :numbered(16), background: :numbered(220) }
+  :maybe_heavy    => Style { color: :numbered(16), background: :numbered(209) }
+  :maybe_light    => Style { color: :numbered(16), background: :numbered(117) }
+  :genuine        => Style { color: :numbered(252), background: :numbered(239) }
 }

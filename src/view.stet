@@ -1,12 +1,13 @@
 // What the screen shows, and what each key does.
 import extra/term_ui as ui
-import extra/tui { Style }
+import extra/tui { Run, Style }
 import ./app { App }
 import ./balance { Weighing }
 import ./drawing
 import ./game { Game, Verdict }
 import ./ledger
 import ./look
+import ./suspects { Status }
 import ./words
 
 const min_columns = 60
@@ -29,17 +30,15 @@ fn screen(edit state: App) {
     none => play_screen(edit state)
     some(verdict) => verdict_screen(edit state, verdict)
   }
-
-  ui.key_help()
 }
 
 fn play_screen(edit state: App) {
   bench = state.bench
   if bench.is_loading() {
     // The beam is held level until the player asks to weigh.
-    scale(Weighing { load: bench.load(), tilt: :level }, drawing.swing_frames)
+    scale(Weighing { load: bench.load(), tilt: :level }, bench.marks, drawing.swing_frames)
   } else {
-    scale(bench.game.record.last(), state.frames_done)
+    scale(bench.game.record.last(), bench.marks, state.frames_done)
   }
 
   ui.canvas(
@@ -50,30 +49,39 @@ fn play_screen(edit state: App) {
     words.during_play(bench),
     if bench.notice is some(:refused(_)) { look.alarm } else { look.plain },
   )
+  key_row([
+    ("a-{look.coin_key(bench.game.puzzle.coins - 1)}", "coin"),
+    ("Space", "switch pan"),
+    ("Backspace", "undo"),
+    ("Enter", if bench.tool is :accusing(_) { "confirm" } else { "weigh" }),
+  ])
+  key_row([("+ - =", "mark"), ("!", "accuse"), ("?", "hint"), ("Esc", "quit")])
   play_keys(edit state)
 }
 
 fn verdict_screen(edit state: App, verdict: Verdict) {
   game = state.bench.game
-  scale(game.record.last(), state.frames_done)
+  scale(game.record.last(), game.statuses(), state.frames_done)
   ui.canvas(
     height: :fixed(ledger.height(game)),
     (edit frame) => ledger.draw_verdict(edit frame, game, verdict),
   )
   message(words.verdict_text(game, verdict), if game.is_won() { look.success } else { look.strong })
-  if ui.is_pressed(:char('r'), help: "retry") { state.retry() }
-  if ui.is_pressed(:escape, help: "quit") { ui.quit() }
+  ui.label("")
+  key_row([("r", "retry"), ("Esc", "quit")])
+  if ui.is_pressed(:char('r')) { state.retry() }
+  if ui.is_pressed(:escape) { ui.quit() }
 }
 
 // With no weighing, the pans are empty.
-fn scale(shown: Weighing?, frames_done: Int) {
+fn scale(shown: Weighing?, marks: [Status], frames_done: Int) {
   ui.canvas((edit frame) => {
     weighing = shown else Weighing { load: [], tilt: :level }
     drawing.draw(
       edit frame,
       weighing.load,
       drawing.lean(weighing.tilt, frames_done),
-      _ => look.gold_coin,
+      coin => look.coin_style(marks[coin]),
     )
   })
 
@@ -86,6 +94,16 @@ fn message(text: Str, style: Style) {
     ui.spacer()
     ui.text(text, style: style, align: :center)
   })
+}
+
+fn key_row(keys: [(Text, Text)]) {
+  var runs = List<Run>()
+  for (key, action) in keys {
+    runs.push(Run { text: " {key} ", style: look.strong })
+    runs.push(Run { text: "{action} ", style: look.faint })
+  }
+
+  ui.styled_text(runs, wraps: false, align: :center)
 }
 
 fn title_bar(game: Game) {
@@ -103,14 +121,15 @@ fn play_keys(edit state: App) {
     if ui.is_pressed(:char(look.coin_key(coin))) { state.bench.touch(coin) }
   }
 
-  if ui.is_pressed(:char(' '), help: "other pan") { state.bench.switch_pan() }
+  if ui.is_pressed(:char(' ')) { state.bench.switch_pan() }
   if ui.is_pressed(:left) { state.bench.choose(:left_pan) }
   if ui.is_pressed(:right) { state.bench.choose(:right_pan) }
-  if ui.is_pressed(:backspace, help: "take back") { state.bench.take_back() }
-  is_accusing = state.bench.tool is :accusing(_)
-  if ui.is_pressed(:enter, help: if is_accusing { "confirm" } else { "weigh" }) { state.confirm() }
-  if ui.is_pressed(:char('!'), help: "accuse") { state.bench.choose(:accusing(:nobody)) }
+  if ui.is_pressed(:backspace) { state.bench.take_back() }
+  if ui.is_pressed(:enter) { state.confirm() }
+  if ui.is_pressed(:char('!')) { state.bench.choose(:accusing(:nobody)) }
   if ui.is_pressed(:char('+')) { state.bench.name_fault(:heavy) }
   if ui.is_pressed(:char('-')) { state.bench.name_fault(:light) }
-  if ui.is_pressed(:escape, help: "quit") { ui.quit() }
+  if ui.is_pressed(:char('=')) { state.bench.choose(:marking(:genuine)) }
+  if ui.is_pressed(:char('?')) { state.bench.hint() }
+  if ui.is_pressed(:escape) { ui.quit() }
 }

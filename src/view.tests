@@ -112,3 +112,31 @@ test "a window that's too small says so, and the game is there when it grows" {
   player.session.resize((80, 24))
   expect player.press("") == before
 }
+
+test "a sign and then letters mark coins, and the same again unmarks one" {
+  screen = screen_after("+abc-de=fg+b h")
+  expect screen.contains("marks + ± + - - = = ± ± ± ± ±") and screen.contains("1 against 0")
+}
+
+test "marks have no say in the verdict" {
+  expect screen_after("=bcdefghijkl+a!a+\r").contains("You lose")
+}
+
+test "a hint first puts the marks right, and then loads the pans" {
+  var player = Player(:purse)
+  expect player.press("a b\r+a?").contains("marks = = ± ± ±")
+  expect player.press("").contains("0 against 0")
+  expect player.press("?").contains("no. 2 · · L R · 1 against 1")
+}
+
+test "a hint admits it when the win is gone" {
+  screen = screen_after("a b\r??")
+  expect screen.contains("Too many suspects") and screen.contains("0 against 0")
+}
+
+test "following the hints wins every puzzle" {
+  var player = Player(each(Puzzle.all))
+  for _ in 0..player.state.bench.game.puzzle.weighings { _ = player.press("??\r") }
+  expect player.press("?").contains("only explanation")
+  expect player.press(player.deduction()).contains("You win!")
+}

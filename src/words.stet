@@ -1,8 +1,9 @@
 // What the opponent says to the player.
 import ./balance { Culprit, Tilt }
-import ./bench { Bench }
+import ./bench { Bench, Hint }
 import ./game { Game, Refusal, Verdict }
 import ./look { coin_key }
+import ./suspects { Status }
 
 table refusal_text(reason: Refusal) -> Str {
   :game_over         => "This game is over."
@@ -17,10 +18,25 @@ table result_text(tilt: Tilt) -> Str {
   :level      => "Let's say that they balance."
 }
 
+table hint_text(hint: Hint) -> Str {
+  :marks_set   => "Your marks now match the record, and you can still win. Press ? again to see how."
+  :pans_loaded => "This weighing keeps your sure win. Press Enter to try it."
+  :solved      => "Your marks now show the only explanation. Press that coin's letter to ACCUSE it."
+  :hopeless    => "Your marks now match the record. Too many suspects are left for you to win."
+}
+
+table mark_text(mark: Status) -> Str {
+  :heavy_or_light => "HEAVY OR LIGHT"
+  :maybe_heavy    => "MAYBE HEAVY"
+  :maybe_light    => "MAYBE LIGHT"
+  :genuine        => "GENUINE"
+}
+
 pub fn during_play(bench: Bench) -> Text {
   match bench.notice {
     some(:refused(reason)) => refusal_text(reason)
     some(:weighed(tilt)) => "{result_text(tilt)} {prompt(bench)}"
+    some(:hinted(hint)) => hint_text(hint)
     none => prompt(bench)
   }
 }
@@ -29,6 +45,7 @@ fn prompt(bench: Bench) -> Text {
   match bench.tool {
     :left_pan => "Type letters to load the LEFT pan, then Space for the right."
     :right_pan => "Type letters to load the RIGHT pan, then Enter to weigh."
+    :marking(mark) => "Type letters to mark coins as {mark_text(mark)}, then Space to go on."
     :accusing(:nobody) => "Which coin do you ACCUSE? Press its letter."
     :accusing(:coin(coin)) => "Is coin {coin_key(coin)} heavy (+) or light (-)?"
     :accusing(:ready(culprit)) =>
