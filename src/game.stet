@@ -114,7 +114,7 @@ pub fn Game.accuse(edit self, accused: Culprit) {
   @verdict = Verdict { accused, rebuttal: opponent.rebuttal(@statuses(), accused) }
 }
 
-proof fn starts_well(puzzle: Puzzle) {
+pub proof fn starts_well(puzzle: Puzzle) {
   spec statuses = suspects.surviving(puzzle.coins, [])
   claim is_reachable(statuses) and can_force_win(statuses, puzzle.weighings)
   claim Culprit { coin: 0, fault: :heavy }.explains([])
