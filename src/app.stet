@@ -4,7 +4,12 @@ import ./balance { Tilt }
 import ./bench { Bench }
 import ./drawing { swing_frames }
 
+pub type Screen =
+  | game
+  | replay(Size)  // how many weighings have been replayed
+
 pub type App {
+  pub screen: Screen = :game,
   pub bench: Bench,
   // How much of the beam's latest swing has been shown.
   pub readonly frames_done: Int = swing_frames,
@@ -13,7 +18,14 @@ pub type App {
 
 pub fn App.new(seed: Int) -> App { App { bench: Bench.new(:dozen), rng: random.new(seed) } }
 
-pub fn App.retry(edit self) { @bench = Bench.new(@bench.game.puzzle) }
+pub fn App.retry(edit self) { (@screen, @bench) = (:game, Bench.new(@bench.game.puzzle)) }
+
+// Shows the game as it stood after this many weighings, if it had that many.
+pub fn App.replay(edit self, done: Int) {
+  if not 0 <= done <= @bench.game.record.size { return }
+  @screen = :replay(done)
+  @frames_done = if done == 0 { swing_frames } else { 0 }
+}
 
 pub fn App.confirm(edit self) {
   weighed = @bench.game.record.size

@@ -4,6 +4,7 @@ import ./balance { Culprit, Place, Tilt, count_at }
 import ./bench { Bench }
 import ./game { Game, Verdict }
 import ./look { faint, plain, place_style }
+import ./review { Slip }
 import ./suspects { Status }
 
 const label_width = 7
@@ -158,4 +159,43 @@ fn put_culprit(edit frame: Frame, grid: Grid, row: Int, culprit: Culprit) {
     coin => run(if coin == culprit.coin { sign } else { "" }, look.alarm),
     run("{look.coin_key(culprit.coin)} is {culprit.fault.name}", look.alarm),
   )
+}
+
+table slip_note(slip: Slip) -> Str {
+  :weighing(_) => "slipped"
+  :early_guess => "guessed"
+  :wrong_name  => "misnamed"
+}
+
+// A row of surviving suspects for the start and for each weighing, with row `current` picked out.
+pub fn draw_replay(edit frame: Frame, game: Game, current: Size) {
+  grid = Grid.fitting(frame.columns, game.puzzle.coins)
+  put_coins(
+    edit frame,
+    grid,
+    List.filled(game.puzzle.coins, Place.aside),
+    review.statuses_after(game, current),
+  )
+  slip = review.slip(game)
+  for done in 0..=game.record.size {
+    statuses = review.statuses_after(game, done)
+    label = run(if done == 0 { "start" } else { "no. {done}" }, Style { reverse: done == current })
+    survivors = "{suspects.count(statuses)} left"
+    note = match slip {
+      some(found) if found.step(game) == done => run("{survivors}, {slip_note(found)}", look.alarm)
+      else => run(survivors, plain)
+    }
+
+    grid.put_row(
+      edit frame,
+      done + 1,
+      label,
+      coin => if statuses[coin] is :genuine {
+        run("·", faint)
+      } else {
+        status_sign(statuses[coin])
+      },
+      note,
+    )
+  }
 }

@@ -8,6 +8,11 @@ pub type Slip =
   | early_guess     // the win was still sure, but needed more weighings
   | wrong_name      // one explanation was left, and the player named another
 
+// How many weighings had been made when the slip showed.
+pub fn Slip.step(self, game: Game) -> Size {
+  if self is :weighing(at) { at + 1 } else { game.record.size }
+}
+
 // The suspects as they stood after the first `done` weighings.
 pub fn statuses_after(game: Game, done: Size) -> List<Status> {
   require done <= game.record.size

@@ -7,6 +7,7 @@ import ./drawing
 import ./game { Game, Verdict }
 import ./ledger
 import ./look
+import ./review
 import ./suspects { Status }
 import ./words
 
@@ -26,9 +27,10 @@ pub fn show(edit state: App) {
 fn screen(edit state: App) {
   if state.is_swinging() and ui.every("swing", frame_time) { state.advance_swing() }
   title_bar(state.bench.game)
-  match state.bench.game.verdict {
-    none => play_screen(edit state)
-    some(verdict) => verdict_screen(edit state, verdict)
+  match (state.screen, state.bench.game.verdict) {
+    (:game, none) => play_screen(edit state)
+    (:game, some(verdict)) => verdict_screen(edit state, verdict)
+    (:replay(done), _) => replay_screen(edit state, done)
   }
 }
 
@@ -67,7 +69,31 @@ fn verdict_screen(edit state: App, verdict: Verdict) {
     (edit frame) => ledger.draw_verdict(edit frame, game, verdict),
   )
   message(words.verdict_text(game, verdict), if game.is_won() { look.success } else { look.strong })
-  ui.label("")
+  key_row([("Enter", "watch the replay")])
+  if ui.is_pressed(:enter) { state.replay(0) }
+  after_game_keys(edit state)
+}
+
+fn replay_screen(edit state: App, done: Size) {
+  game = state.bench.game
+  scale(game.record[..done].last(), review.statuses_after(game, done), state.frames_done)
+  ui.canvas(
+    height: :fixed(ledger.height(game)),
+    (edit frame) => ledger.draw_replay(edit frame, game, done),
+  )
+  is_slip = review.slip(game)?.step(game) == done
+  message(words.replay_text(game, done), if is_slip { look.alarm } else { look.plain })
+  key_row([("←", "back"), ("→", "forward"), ("Enter", "verdict")])
+  if ui.is_pressed(:left) or ui.is_pressed(:up) { state.replay(done - 1) }
+  if ui.is_pressed(:right) or ui.is_pressed(:down) or ui.is_pressed(:char(' ')) {
+    state.replay(done + 1)
+  }
+
+  if ui.is_pressed(:enter) { state.screen = :game }
+  after_game_keys(edit state)
+}
+
+fn after_game_keys(edit state: App) {
   key_row([("r", "retry"), ("Esc", "quit")])
   if ui.is_pressed(:char('r')) { state.retry() }
   if ui.is_pressed(:escape) { ui.quit() }

@@ -5,6 +5,7 @@ import ./game { Puzzle }
 import ./model
 
 const backspace = "\x7f"
+const left_arrow = "\x1b[D"
 const right_arrow = "\x1b[C"
 
 type Player { state: App, session: ui.Session }
@@ -23,6 +24,11 @@ fn Player.frame(edit self) -> Frame {
 fn Player.press(edit self, keys: Str) -> Text {
   @session.send_keys(keys, uses_alt: false)
   @frame().text().lines().map(line => line.words().list().join(" ")).join("\n")
+}
+
+// Returns the message after these keys, which is on the three rows above the two rows of keys.
+fn Player.says(edit self, keys: Str) -> Text {
+  @press(keys).lines().last_items(5).first_items(3).join(" ").trim()
 }
 
 fn screen_after(keys: Str) -> Text {
@@ -139,4 +145,36 @@ test "following the hints wins every puzzle" {
   for _ in 0..player.state.bench.game.puzzle.weighings { _ = player.press("??\r") }
   expect player.press("?").contains("only explanation")
   expect player.press(player.deduction()).contains("You win!")
+}
+
+test "the replay lists the survivors of each step, and points to the slip" {
+  var player = Player()
+  screen = player.press("ab cd\refg abc\r!h+\r\r")
+  expect screen.contains("start ± ± ± ± ± ± ± ± ± ± ± ± 24 left\n")
+  expect screen.contains("no. 1 · · · · ± ± ± ± ± ± ± ± 16 left, slipped\n")
+  expect screen.contains("no. 2 · · · · · · · ± ± ± ± ± 10 left\n")
+  expect player.says(right_arrow)
+    == "Your sure win slipped away here: 16 suspects survived, and 2 weighings can tell only 9 apart. Weighing abcd against efgh would have kept it."
+  expect player.says(right_arrow.repeat(5))
+    == "Weighing 2 left 10 suspects. The win was already gone."
+  expect player.says(left_arrow.repeat(5)).contains("You start with a sure win")
+  expect player.says("\r").starts_with("You lose")
+}
+
+test "the replay of a win finds no slip" {
+  var player = Player(:pocket)
+  _ = player.press(solving_three)
+  expect not player.press("{player.deduction()}\r").contains("slip")
+  expect player.says(" ") == "Weighing 1 left 2 suspects. Your win was still sure."
+  expect player.says(" ").contains("left 1 suspect. You named it")
+}
+
+test "the replay blames the accusation when the weighings were sound" {
+  var hasty = Player(:pocket), careless = Player(:pocket)
+  expect hasty.says("!a+\r\r")
+    .ends_with("6 suspects remained. Weighing a against b would have kept it.")
+
+  _ = careless.press(solving_three)
+  wrong = if careless.deduction().starts_with("a") { "b" } else { "a" }
+  expect careless.says("{wrong}+\r\r  ").ends_with("you named another.")
 }

@@ -1,8 +1,10 @@
 // What the opponent says to the player.
-import ./balance { Culprit, Tilt }
+import ./balance { Culprit, Place, Tilt }
 import ./bench { Bench, Hint }
 import ./game { Game, Refusal, Verdict }
 import ./look { coin_key }
+import ./review { Slip }
+import ./strategy
 import ./suspects { Status }
 
 table refusal_text(reason: Refusal) -> Str {
@@ -66,4 +68,60 @@ pub fn verdict_text(game: Game, verdict: Verdict) -> Text {
   }
 
   "You lose. {excuse} I say {charge(shown)}, and that fits every result."
+}
+
+fn suspects_after(game: Game, done: Size) -> Text {
+  suspects.count(review.statuses_after(game, done)).with_noun("suspect", "suspects")
+}
+
+fn letters_at(load: [Place], pan: Place) -> Text {
+  var letters = ""
+  for coin, place in load {
+    if place == pan { letters.push_char(coin_key(coin)) }
+  }
+
+  letters
+}
+
+fn better_weighing(game: Game, done: Size) -> Text {
+  load = strategy.best_load(review.statuses_after(game, done))
+  "Weighing {letters_at(load, :left)} against {letters_at(load, :right)} would have kept it."
+}
+
+fn slip_text(game: Game, slip: Slip) -> Text {
+  survivors = suspects_after(game, slip.step(game))
+  reason = match slip {
+    :weighing(at) => {
+      left = game.puzzle.weighings - at - 1
+      limit = if left == 0 {
+        "no weighing was left"
+      } else {
+        "{left.with_noun("weighing", "weighings")} can tell only {3.pow(left)} apart"
+      }
+
+      "{survivors} survived, and {limit}. {better_weighing(game, at)}"
+    }
+    :early_guess =>
+      "you accused while {survivors} remained. {better_weighing(game, game.record.size)}"
+    :wrong_name => "only one suspect was left, and you named another."
+  }
+
+  "Your sure win slipped away here: {reason}"
+}
+
+pub fn replay_text(game: Game, done: Size) -> Text {
+  slip = review.slip(game)
+  if slip is some(found) and found.step(game) == done { return slip_text(game, found) }
+  survivors = suspects_after(game, done)
+  if done == 0 {
+    return "Each coin may be heavy (+) or light (-), which makes {survivors}. You start with a sure win."
+  }
+
+  outlook = match slip {
+    some(found) if found.step(game) < done => "The win was already gone."
+    none if done == game.record.size => "You named it, and never gave me a chance."
+    else => "Your win was still sure."
+  }
+
+  "Weighing {done} left {survivors}. {outlook}"
 }
