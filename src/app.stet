@@ -3,22 +3,30 @@ import random
 import ./balance { Tilt }
 import ./bench { Bench }
 import ./drawing { swing_frames }
+import ./game { Puzzle }
 
 pub type Screen =
+  | menu(Puzzle)  // the one that's selected
   | game
   | replay(Size)  // how many weighings have been replayed
 
+pub type Award = hinted | unaided
+
 pub type App {
-  pub screen: Screen = :game,
+  pub screen: Screen = :menu(:pocket),
   pub bench: Bench,
+  // The best win at each puzzle since the program started.
+  pub readonly awards: Map<Puzzle, Award> = Map(),
   // How much of the beam's latest swing has been shown.
   pub readonly frames_done: Int = swing_frames,
   rng: random.Rng,
 }
 
-pub fn App.new(seed: Int) -> App { App { bench: Bench.new(:dozen), rng: random.new(seed) } }
+pub fn App.new(seed: Int) -> App { App { bench: Bench.new(:pocket), rng: random.new(seed) } }
 
-pub fn App.retry(edit self) { (@screen, @bench) = (:game, Bench.new(@bench.game.puzzle)) }
+pub fn App.open_menu(edit self) { @screen = :menu(@bench.game.puzzle) }
+
+pub fn App.start(edit self, puzzle: Puzzle) { (@screen, @bench) = (:game, Bench.new(puzzle)) }
 
 // Shows the game as it stood after this many weighings, if it had that many.
 pub fn App.replay(edit self, done: Int) {
@@ -31,6 +39,10 @@ pub fn App.confirm(edit self) {
   weighed = @bench.game.record.size
   @bench.confirm(Tilt.all[@rng.below(Tilt.all.size)])
   if @bench.game.record.size > weighed { @frames_done = 0 }
+  puzzle = @bench.game.puzzle
+  if @bench.game.is_won() and @awards.get(puzzle) != :unaided {
+    @awards[puzzle] = if @bench.used_hint { :hinted } else { :unaided }
+  }
 }
 
 pub fn App.is_swinging(self) -> Bool { @frames_done < swing_frames }

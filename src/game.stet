@@ -15,6 +15,11 @@ pub table Puzzle | title: Str          | coins: CoinCount | weighings: WeighingC
   mint           | "The royal mint"    | 39               | 4
 }
 
+// The puzzle this many places further down the list, which wraps around.
+pub fn Puzzle.moved(self, places: Int) -> Puzzle {
+  Puzzle.all[(Int(self) + places).floor_mod(Puzzle.all.size)]
+}
+
 // `rebuttal` is the explanation that the opponent produced. If it had none, the player won.
 pub data Verdict { accused: Culprit, rebuttal: Culprit? }
 

@@ -1,5 +1,6 @@
-// The names and colors that the parts of the screen share.
-import extra/tui { Style }
+// The names, colors and help line that the parts of the screen share.
+import extra/term_ui as ui
+import extra/tui { Run, Style }
 import ./balance { Place }
 import ./suspects { Status }
 
@@ -29,4 +30,15 @@ pub table coin_style(status: Status) -> Style {
   :maybe_heavy    => Style { color: :numbered(16), background: :numbered(209) }
   :maybe_light    => Style { color: :numbered(16), background: :numbered(117) }
   :genuine        => Style { color: :numbered(252), background: :numbered(239) }
+}
+
+// A line of help, from pairs of a key and what it does.
+pub fn key_row(keys: [(Text, Text)]) {
+  var runs = List<Run>()
+  for (key, action) in keys {
+    runs.push(Run { text: " {key} ", style: strong })
+    runs.push(Run { text: "{action} ", style: faint })
+  }
+
+  ui.styled_text(runs, wraps: false, align: :center)
 }

@@ -10,11 +10,12 @@ with Env = FakeEnv.new(),
   Stdout, Console = FakeStdout.new(),
   Terminal = FakeTerminal.new()
 
-test "Esc quits, and the terminal is put back" {
-  // If the Esc were lost, the program would rightly keep running.
+test "q in the menu quits, and the terminal is put back" {
+  // If the q were lost, the program would rightly keep running.
   run_as_written()
-  Stdin.after(1s, "a b\r")
+  Stdin.after(1s, "4a b\r")
   Stdin.after(2s, "\x1b")
+  Stdin.after(3s, "q")
   expect main() == 0 and Terminal.mode is :normal
   expect Stdout.out.contains("level")
 }

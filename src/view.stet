@@ -1,12 +1,13 @@
 // What the screen shows, and what each key does.
 import extra/term_ui as ui
-import extra/tui { Run, Style }
+import extra/tui { Style }
 import ./app { App }
 import ./balance { Weighing }
 import ./drawing
 import ./game { Game, Verdict }
 import ./ledger
 import ./look
+import ./menu
 import ./review
 import ./suspects { Status }
 import ./words
@@ -18,16 +19,25 @@ const frame_time = 33ms
 // This runs again after every key or timer, so it changes the state only inside a handler.
 pub fn show(edit state: App) {
   ui.with_size((columns, rows) => {
-    needed = max(min_columns, ledger.min_columns(state.bench.game))
+    needed = columns_needed(state)
     if columns >= needed and rows >= min_rows { return screen(edit state) }
-    ui.text("Make this window at least {needed} by {min_rows}, or press Ctrl-C to quit.")
+    ui.text(
+      "Make this window at least {needed} by {min_rows}. Esc goes to the menu, and Ctrl-C quits."
+    )
+    if ui.is_pressed(:escape) { state.open_menu() }
   })
+}
+
+fn columns_needed(state: App) -> Int {
+  if state.screen is :menu(_) { return min_columns }
+  max(min_columns, ledger.min_columns(state.bench.game))
 }
 
 fn screen(edit state: App) {
   if state.is_swinging() and ui.every("swing", frame_time) { state.advance_swing() }
-  title_bar(state.bench.game)
+  if state.screen is not :menu(_) { title_bar(state.bench.game) }
   match (state.screen, state.bench.game.verdict) {
+    (:menu(selected), _) => menu.show(edit state, selected)
     (:game, none) => play_screen(edit state)
     (:game, some(verdict)) => verdict_screen(edit state, verdict)
     (:replay(done), _) => replay_screen(edit state, done)
@@ -51,13 +61,13 @@ fn play_screen(edit state: App) {
     words.during_play(bench),
     if bench.notice is some(:refused(_)) { look.alarm } else { look.plain },
   )
-  key_row([
+  look.key_row([
     ("a-{look.coin_key(bench.game.puzzle.coins - 1)}", "coin"),
     ("Space", "switch pan"),
     ("Backspace", "undo"),
     ("Enter", if bench.tool is :accusing(_) { "confirm" } else { "weigh" }),
   ])
-  key_row([("+ - =", "mark"), ("!", "accuse"), ("?", "hint"), ("Esc", "quit")])
+  look.key_row([("+ - =", "mark"), ("!", "accuse"), ("?", "hint"), ("Esc", "menu")])
   play_keys(edit state)
 }
 
@@ -69,7 +79,7 @@ fn verdict_screen(edit state: App, verdict: Verdict) {
     (edit frame) => ledger.draw_verdict(edit frame, game, verdict),
   )
   message(words.verdict_text(game, verdict), if game.is_won() { look.success } else { look.strong })
-  key_row([("Enter", "watch the replay")])
+  look.key_row([("Enter", "watch the replay")])
   if ui.is_pressed(:enter) { state.replay(0) }
   after_game_keys(edit state)
 }
@@ -83,7 +93,7 @@ fn replay_screen(edit state: App, done: Size) {
   )
   is_slip = review.slip(game)?.step(game) == done
   message(words.replay_text(game, done), if is_slip { look.alarm } else { look.plain })
-  key_row([("←", "back"), ("→", "forward"), ("Enter", "verdict")])
+  look.key_row([("←", "back"), ("→", "forward"), ("Enter", "verdict")])
   if ui.is_pressed(:left) or ui.is_pressed(:up) { state.replay(done - 1) }
   if ui.is_pressed(:right) or ui.is_pressed(:down) or ui.is_pressed(:char(' ')) {
     state.replay(done + 1)
@@ -94,9 +104,12 @@ fn replay_screen(edit state: App, done: Size) {
 }
 
 fn after_game_keys(edit state: App) {
-  key_row([("r", "retry"), ("Esc", "quit")])
-  if ui.is_pressed(:char('r')) { state.retry() }
-  if ui.is_pressed(:escape) { ui.quit() }
+  puzzle = state.bench.game.puzzle
+  look.key_row([("r", "retry"), ("n", "next puzzle"), ("Esc", "menu"), ("q", "quit")])
+  if ui.is_pressed(:char('r')) { state.start(puzzle) }
+  if ui.is_pressed(:char('n')) { state.start(puzzle.moved(1)) }
+  if ui.is_pressed(:escape) { state.open_menu() }
+  if ui.is_pressed(:char('q')) { ui.quit() }
 }
 
 // With no weighing, the pans are empty.
@@ -120,16 +133,6 @@ fn message(text: Str, style: Style) {
     ui.spacer()
     ui.text(text, style: style, align: :center)
   })
-}
-
-fn key_row(keys: [(Text, Text)]) {
-  var runs = List<Run>()
-  for (key, action) in keys {
-    runs.push(Run { text: " {key} ", style: look.strong })
-    runs.push(Run { text: "{action} ", style: look.faint })
-  }
-
-  ui.styled_text(runs, wraps: false, align: :center)
 }
 
 fn title_bar(game: Game) {
@@ -157,5 +160,5 @@ fn play_keys(edit state: App) {
   if ui.is_pressed(:char('-')) { state.bench.name_fault(:light) }
   if ui.is_pressed(:char('=')) { state.bench.choose(:marking(:genuine)) }
   if ui.is_pressed(:char('?')) { state.bench.hint() }
-  if ui.is_pressed(:escape) { ui.quit() }
+  if ui.is_pressed(:escape) { state.open_menu() }
 }

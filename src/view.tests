@@ -1,10 +1,11 @@
 // A Session runs the view with no terminal.
 import extra/tui { Frame }
-import ./bench { Bench }
 import ./game { Puzzle }
 import ./model
 
 const backspace = "\x7f"
+const escape = "\x1b"
+const up_arrow = "\x1b[A"
 const left_arrow = "\x1b[D"
 const right_arrow = "\x1b[C"
 
@@ -12,7 +13,7 @@ type Player { state: App, session: ui.Session }
 
 fn Player.new(puzzle: Puzzle = :dozen, size: (Int, Int) = (80, 24)) -> Player {
   var state = App.new(1)
-  state.bench = Bench.new(puzzle)
+  state.start(puzzle)
   Player { state, session: ui.Session.new(size) }
 }
 
@@ -177,4 +178,50 @@ test "the replay blames the accusation when the weighings were sound" {
   _ = careless.press(solving_three)
   wrong = if careless.deduction().starts_with("a") { "b" } else { "a" }
   expect careless.says("{wrong}+\r\r  ").ends_with("you named another.")
+}
+
+test "the first screen has the confession, and a digit or Enter starts a puzzle" {
+  var player = Player { state: App.new(1), session: ui.Session.new(each((60, 22), (80, 24))) }
+  screen = player.press("").replace("\n", " ")
+  expect screen.contains("I admit that I haven't decided") and screen.contains("show you another.")
+  expect player.press(each("6", "{up_arrow}{up_arrow}\r")).contains("The treasury: 26 coins")
+}
+
+test "a puzzle that's too wide for the window can be left again" {
+  var player = Player(:pocket, (60, 22))
+  expect player.press("{escape}7").contains("at least 77 by 22")
+  expect player.press("{escape}1").contains("Pocket change: 3 coins")
+}
+
+test "a visit to the menu leaves the game as it was" {
+  var player = Player()
+  before = player.press("a b\rcd")
+  expect player.press(escape).contains("THE SLIPPERY FALSE COIN")
+  expect player.press(escape) == before
+}
+
+test "n goes on to the next puzzle" { expect screen_after("!a+\rn").contains("18 coins") }
+
+test "the menu shows the best win at each puzzle" {
+  var player = Player(:pocket)
+  expect not player.press("!a+\r{escape}").contains("won")
+  for (keys, award) in [
+    ("?{backspace}{backspace}", "☆"),
+    ("", "★"),
+    ("?{backspace}{backspace}", "★"),
+  ] {
+    _ = player.press("1{keys}{solving_three}")
+    expect player.press(player.deduction() + escape).contains("2 weighings {award} won")
+  }
+}
+
+test "no keys can break the screen or cut off its words" (puzzle: Puzzle, choices: List<u8>) {
+  var player = Player(puzzle, (max(min_columns, ledger.min_columns(Game.new(puzzle))), min_rows))
+  _ = player.frame()
+  for choice in choices.first_items(60) {
+    events = player.session.active_events()
+    if events.is_empty() { return }
+    player.session.send_event(events[choice % events.size])
+    expect not player.frame().text().contains("…")
+  }
 }

@@ -1,6 +1,6 @@
 // Types into the built program, PROGRAM, on a terminal of its own, and checks what it draws.
 //
-// Keep this to starting, a key or two and quitting. Test whole screens with a ui.Session.
+// It plays the largest puzzle through to its replay.
 import exec
 import net
 import settings
@@ -25,14 +25,22 @@ fn main() {
     input_permit: exec.any_input(),
   }
 
-  // To pass arguments, write "{program} ARG" in place of `program`.
   :started(child) = exec.start(program, options) else panic("it didn't start")
   terminal = Exec.stream(child, :input) else panic("it has no terminal")
   var screen = tui.Pane.new(80, 24, 0)
-  wait_for(terminal, edit screen, "3 weighings left")
-  terminal.add("a b\r".bytes)
-  wait_for(terminal, edit screen, "2 weighings left")
-  terminal.add("\x1b".bytes)
+  for (keys, text) in [
+    ("", "THE SLIPPERY FALSE COIN"),
+    ("7", "4 weighings left"),
+    ("abcdefghijklm nopqrstuvwxyz\r", "3 weighings left"),
+    ("??\r??\r??\r", "0 weighings left"),
+    ("a+\r", "watch the replay"),
+    ("\r", "78 left"),
+  ] {
+    terminal.add(keys.bytes)
+    wait_for(terminal, edit screen, text)
+  }
+
+  terminal.add("q".bytes)
 
   // Read to the end, since it can't end while the terminal's buffer is full.
   while tasks.limit_waits(10s, () => terminal.next()) is not none {}
