@@ -27,7 +27,7 @@ data Shape { middle: Int, arm: Int, swing: Int, drop: Int, pan_radius: Int }
 
 fn Shape.fitting(columns: Size, rows: Size) -> Shape {
   arm = min(columns / 4, rows * 2 + 2)
-  swing = (rows + 1) / 6
+  swing = min((rows + 1) / 6, arm / 4)  // A steeper beam would have gaps in it.
   Shape { middle: columns / 2, arm, swing, drop: rows - 2 * swing - 2, pan_radius: arm - 4 }
 }
 

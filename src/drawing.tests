@@ -8,7 +8,7 @@ fn row_of(text: Str, word: Str) -> Int? { text.lines().find_where(line => line.c
 
 test "the pan that sank is drawn lower" {
   tilt = each(Tilt.all)
-  text = picture(each((60, min_rows), (80, 13), (200, 50)), [:left, :right, :aside], tilt)
+  text = picture(each((60, min_rows), (80, 13), (200, 50), (60, 90)), [:left, :right, :aside], tilt)
   (some(left), some(right)) = (row_of(text, "left"), row_of(text, "right")) else panic("no pan")
   expect (left > right) == (tilt is :left_down) and (left < right) == (tilt is :right_down)
 }

@@ -9,6 +9,11 @@ const coin_keys = "abcdefghijklmnopqrstuvwxyzABCDEFGHIJKLM"
 
 pub fn coin_key(coin: Size) -> Char { Char(coin_keys[coin]) }
 
+pub fn coin_key_range(coins: Size) -> Text {
+  last = coin_key(coins - 1)
+  if last is 'a'..='z' { "a-{last}" } else { "a-z A-{last}" }
+}
+
 pub const plain = Style {}
 pub const faint = Style { dim: true }
 pub const strong = Style { bold: true }

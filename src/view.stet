@@ -62,7 +62,7 @@ fn play_screen(edit state: App) {
     if bench.notice is some(:refused(_)) { look.alarm } else { look.plain },
   )
   look.key_row([
-    ("a-{look.coin_key(bench.game.puzzle.coins - 1)}", "coin"),
+    (look.coin_key_range(bench.game.puzzle.coins), "coin"),
     ("Space", "switch pan"),
     ("Backspace", "undo"),
     ("Enter", if bench.tool is :accusing(_) { "confirm" } else { "weigh" }),

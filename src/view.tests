@@ -225,3 +225,10 @@ test "no keys can break the screen or cut off its words" (puzzle: Puzzle, choice
     expect not player.frame().text().contains("…")
   }
 }
+
+test "the largest puzzle goes on into capital letters" {
+  var player = Player(:mint)
+  screen = player.press("a AM")
+  expect screen.contains("a-z A-M coin")
+  expect screen.contains("no. 1 L·· ··· ··· ··· ··· ··· ··· ··· ··R ··· ··· ··· ··R 1 against 2")
+}
