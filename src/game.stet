@@ -46,7 +46,11 @@ pub fn Game.new(puzzle: Puzzle) -> Game {
   Game { puzzle }
 }
 
-pub fn Game.weighings_left(self) -> WeighingCount { @puzzle.weighings - @record.size }
+pub fn Game.weighings_left(self) -> WeighingCount {
+  claim result + @record.size == @puzzle.weighings
+
+  @puzzle.weighings - @record.size
+}
 
 pub fn Game.statuses(self) -> List<Status> { suspects.surviving(@puzzle.coins, @record) }
 

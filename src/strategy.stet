@@ -148,3 +148,15 @@ pub fn best_load(statuses: [Status]) -> List<Place> {
 
   load
 }
+
+pub proof fn best_load_keeps_a_sure_win(statuses: [Status], weighings: Int, tilt: Tilt) {
+  require is_reachable(statuses), statuses.size <= 1 << 48
+  require weighings > 0, can_force_win(statuses, weighings)
+  claim can_force_win(narrowed(statuses, best_load(statuses), tilt), weighings - 1)
+
+  load = best_load(statuses)
+  limit_is_exact(statuses, weighings)
+  stays_reachable(statuses, load, tilt)
+  best_load_stays_within_limit(statuses, load, tilt, weighings)
+  limit_is_reached(narrowed(statuses, load, tilt), weighings - 1)
+}

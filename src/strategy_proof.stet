@@ -1,3 +1,5 @@
+// Why `has_sure_win` is exact. No play can beat the limit of 3^k explanations (`upper_bound`, and
+// `opening_bound` for the first weighing), and `best_load` reaches it (`limit_is_reached`).
 part of strategy
 
 // Each explanation survives exactly one of the three results.
@@ -219,7 +221,6 @@ pub proof fn stays_reachable(statuses: [Status], load: [Place], tilt: Tilt) {
   tally_level(statuses, load, :maybe_light)
 }
 
-// A result that leaves the opening as it was leaves every explanation.
 proof fn best_load_stays_within_limit(
   statuses: [Status],
   load: [Place],
