@@ -96,7 +96,6 @@ pub fn Game.weigh(edit self, load: [Place], favorite: Tilt) {
     strategy.stays_reachable(statuses, load, tilt)
     strategy.largest_result_is_hardest(statuses, load, tilt, @puzzle.weighings - @record.size)
     suspects.is_explained(@puzzle.coins, before)
-    suspects.is_explained(@puzzle.coins, @record)
   }
 }
 
@@ -128,6 +127,5 @@ pub proof fn starts_well(puzzle: Puzzle) {
   claim is_reachable(statuses) and can_force_win(statuses, puzzle.weighings)
   claim Culprit { coin: 0, fault: :heavy }.explains([])
 
-  prove every status in statuses { status == :heavy_or_light }
   strategy.opening_is_winnable(statuses, puzzle.weighings)
 }

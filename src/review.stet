@@ -41,6 +41,7 @@ pub fn slip(game: Game) -> Slip? {
   if game.is_won() { return none }
   proof starts_well(game.puzzle)
   for done in 0..game.record.size {
+    // The win has been sure up to here, so the first weighing that fails the test gave it up.
     invariant is_reachable(statuses_after(game, done)) and was_sure(game, done)
 
     proof {

@@ -158,5 +158,4 @@ pub proof fn best_load_keeps_a_sure_win(statuses: [Status], weighings: Int, tilt
   limit_is_exact(statuses, weighings)
   stays_reachable(statuses, load, tilt)
   best_load_stays_within_limit(statuses, load, tilt, weighings)
-  limit_is_reached(narrowed(statuses, load, tilt), weighings - 1)
 }

@@ -135,8 +135,6 @@ proof fn tally(statuses: [Status], load: [Place]) {
   tally_tipped(statuses, load, :left_down, :left, :right)
   tally_tipped(statuses, load, :right_down, :right, :left)
   tally_level(statuses, load, :heavy_or_light)
-  tally_level(statuses, load, :maybe_heavy)
-  tally_level(statuses, load, :maybe_light)
   count_by_status(narrowed(statuses, load, :level))
 }
 
@@ -231,7 +229,6 @@ proof fn best_load_stays_within_limit(
   require weighings > 0, is_within_limit(statuses, weighings)
   claim is_within_limit(narrowed(statuses, load, tilt), weighings - 1)
 
-  power_is_odd(weighings - 1)
   count_by_status(statuses)
   count_by_status(narrowed(statuses, load, tilt))
 }
@@ -243,15 +240,13 @@ proof fn limit_is_reached(statuses: [Status], weighings: Int) {
 
   if weighings > 0 {
     load = best_load(statuses)
-    stays_reachable(statuses, load, :left_down)
-    stays_reachable(statuses, load, :right_down)
-    stays_reachable(statuses, load, :level)
-    best_load_stays_within_limit(statuses, load, :left_down, weighings)
-    best_load_stays_within_limit(statuses, load, :right_down, weighings)
-    best_load_stays_within_limit(statuses, load, :level, weighings)
-    limit_is_reached(narrowed(statuses, load, :left_down), weighings - 1)
-    limit_is_reached(narrowed(statuses, load, :right_down), weighings - 1)
-    limit_is_reached(narrowed(statuses, load, :level), weighings - 1)
+
+    // Every result leaves a position that's within the next smaller limit.
+    prove every tilt: Tilt { can_force_win(narrowed(statuses, load, tilt), weighings - 1) } by {
+      stays_reachable(statuses, load, tilt)
+      best_load_stays_within_limit(statuses, load, tilt, weighings)
+      limit_is_reached(narrowed(statuses, load, tilt), weighings - 1)
+    }
   }
 }
 
@@ -274,7 +269,7 @@ proof fn opening_bound(statuses: [Status], weighings: Int) {
     } by {
       tally(statuses, load)
       upper_bound(narrowed(statuses, load, :left_down), weighings - 1)
-      upper_bound(narrowed(statuses, load, :level), weighings - 1)
+      upper_bound(narrowed(statuses, load, :level), weighings - 1)  // The same limit holds here.
     }
   }
 }

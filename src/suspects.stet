@@ -83,34 +83,16 @@ pub spec fn narrowed(suspects: [Status], load: [Place], tilt: Tilt) -> [Status] 
 
 pub spec fn explanations(suspects: [Status]) -> Int { suspects.sum(status => status.fault_count()) }
 
+// Reading a longer record gives the same as narrowing by its last weighing.
 pub proof fn one_more_weighing(coins: CoinCount, record: [Weighing], longer: [Weighing]) {
   require longer.size == record.size + 1, longer[..record.size] == record
   require longer[record.size].load.size == coins
 
   spec last = longer[record.size]
   claim surviving(coins, longer) == narrowed(surviving(coins, record), last.load, last.tilt)
-
-  prove every culprit: Culprit {
-    if culprit.coin < coins {
-      culprit.explains(longer)
-        == (culprit.explains(record)
-          and tilt_for(last.load[culprit.coin], culprit.fault) == last.tilt)
-    }
-  }
-
-  prove every coin in 0..coins {
-    surviving(coins, longer)[coin]
-      == surviving(coins, record)[coin].after(last.load[coin], last.tilt)
-  }
-}
-
-proof fn has_suspect(suspects: [Status]) {
-  claim (explanations(suspects) > 0) == any status in suspects { status != :genuine }
 }
 
 pub proof fn is_explained(coins: CoinCount, record: [Weighing]) {
   claim (explanations(surviving(coins, record)) > 0)
     == any culprit: Culprit { culprit.coin < coins and culprit.explains(record) }
-
-  has_suspect(surviving(coins, record))
 }
