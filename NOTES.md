@@ -10,3 +10,14 @@
 4. When I lose, I'm shown an explanation that fits the whole record, with another coin whenever one fits.
 5. Every puzzle can be won in the weighings allowed, and I never get more than those.
 6. The replay tells the truth about who was still suspected, and about where my sure win slipped away.
+
+## Other rules
+- The "hardest puzzle" is the result that leaves the most explanations. Ties are broken at random.
+- Each puzzle allows the fewest weighings that make a win certain. All seven are open from the start.
+- A weighing with uneven or empty pans is refused, and costs nothing.
+- There's one accusation in a game, and it can be made at any time. After the last weighing, the game asks for it.
+- Marks are the player's own notes, and have no say in the verdict. A hint overwrites them, and says so if the win is gone.
+- The menu shows ★ for a puzzle that was won unaided, and ☆ for one won only with hints. Nothing is saved between runs.
+- Starting a puzzle from the menu abandons the game in progress. Esc goes back to it instead.
+- The window has to be at least 60 by 22, or 77 by 22 for 39 coins. A smaller one says so, and the game waits.
+- Quitting exits with 0, Ctrl-C with 130, and having no terminal with 1.
