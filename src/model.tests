@@ -41,3 +41,9 @@ pub fn can_win(culprits: [Culprit], loads: [List<Place>], weighings: Int) -> Boo
     can_win(culprits.filter(culprit => tilt_if(culprit, load) == tilt), loads, weighings - 1)
   }))
 }
+
+// The results of this load that leave the most of these culprits.
+pub fn hardest_results(culprits: [Culprit], load: [Place]) -> List<Tilt> {
+  left = Tilt.all.map(tilt => culprits.count(culprit => tilt_if(culprit, load) == tilt))
+  Tilt.all.filter(tilt => left[Int(tilt)] == left.max())
+}

@@ -1,36 +1,6 @@
-// A Session runs the view with no terminal.
-import extra/tui { Frame }
 import ./game { Puzzle }
 import ./model
-
-const backspace = "\x7f"
-const escape = "\x1b"
-const up_arrow = "\x1b[A"
-const left_arrow = "\x1b[D"
-const right_arrow = "\x1b[C"
-
-type Player { state: App, session: ui.Session }
-
-fn Player.new(puzzle: Puzzle = :dozen, size: (Int, Int) = (80, 24)) -> Player {
-  var state = App.new(1)
-  state.start(puzzle)
-  Player { state, session: ui.Session.new(size) }
-}
-
-fn Player.frame(edit self) -> Frame {
-  @session.render((edit provider) => with ui.View = edit provider { show(edit @state) })
-}
-
-// Returns the text on the screen after these keys, with each run of spaces as one.
-fn Player.press(edit self, keys: Str) -> Text {
-  @session.send_keys(keys, uses_alt: false)
-  @frame().text().lines().map(line => line.words().list().join(" ")).join("\n")
-}
-
-// Returns the message after these keys, which is on the three rows above the two rows of keys.
-fn Player.says(edit self, keys: Str) -> Text {
-  @press(keys).lines().last_items(5).first_items(3).join(" ").trim()
-}
+import ./player { Player, backspace, escape, left_arrow, right_arrow, up_arrow }
 
 fn screen_after(keys: Str) -> Text {
   var player = Player()
@@ -181,7 +151,7 @@ test "the replay blames the accusation when the weighings were sound" {
 }
 
 test "the first screen has the confession, and a digit or Enter starts a puzzle" {
-  var player = Player { state: App.new(1), session: ui.Session.new(each((60, 22), (80, 24))) }
+  var player = Player.at_menu(each((60, 22), (80, 24)))
   screen = player.press("").replace("\n", " ")
   expect screen.contains("I admit that I haven't decided") and screen.contains("show you another.")
   expect player.press(each("6", "{up_arrow}{up_arrow}\r")).contains("The treasury: 26 coins")

@@ -1,0 +1,130 @@
+// Plays whole games by their keys, and checks all that the screen says against the model. What the
+// scale did is read from the picture of the balance, and never from the program's state.
+import random
+import ./balance { Place, Tilt, Weighing }
+import ./game { Puzzle }
+import ./model
+import ./player { Player, keys_to_load }
+import ./screen { Row, Screen }
+import ./strategy
+import ./suspects
+
+// The smallest window, the usual one and a large one, which space the record's columns differently.
+type Window = smallest | usual | large
+
+table window_size(window: Window, puzzle: Puzzle) -> (Int, Int) {
+  :smallest | :mint => (77, 22)
+  :smallest | _     => (60, 22)
+  :usual    | _     => (80, 24)
+  :large    | _     => (151, 40)
+}
+
+// A game, with the record that its player has seen.
+type Match { player: Player, puzzle: Puzzle, record: List<Weighing> = [] }
+
+fn Match.new(puzzle: Puzzle, window: Window, seed: Int) -> Match {
+  Match { player: Player(puzzle, window_size(window, puzzle), seed), puzzle }
+}
+
+// A sound weighing keeps a sure win. A timid one is a coin against a coin, and seldom does.
+type Manner = sound | timid | careless
+
+fn Match.next_load(self, manner: Manner, edit rng: random.Rng) -> List<Place> {
+  coins = @puzzle.coins
+  best = strategy.best_load(suspects.surviving(coins, @record))
+  if manner is :sound and best.has(:left) { return best }
+  pan = if manner is :careless { 1 + rng.below(coins / 2) } else { 1 }
+  var load = List.filled_by(coins, coin => Place.all[min(coin / pan, 2)])
+  rng.shuffle(edit load)
+  load
+}
+
+table said(tilt: Tilt) -> Str {
+  :left_down  => "I think I'll let the left pan sink."
+  :right_down => "It suits me best if the right pan sinks."
+  :level      => "Let's say that they balance."
+}
+
+table noted(tilt: Tilt) -> Str {
+  :left_down  => "left pan sank"
+  :right_down => "right pan sank"
+  :level      => "level"
+}
+
+fn arrow(place: Place, tilt: Tilt) -> Str {
+  if place is :aside { return "·" }
+  if tilt is :level { return "=" }
+  if (place is :left) == (tilt is :left_down) { "▼" } else { "▲" }
+}
+
+table pan_letter(place: Place) -> Str {
+  :left  => "L"
+  :right => "R"
+  :aside => ""
+}
+
+// Each weighing so far has its row, and the rows of those to come are empty.
+fn Match.check_record(self, screen: Screen, first_empty: Int) {
+  for index, weighing in @record {
+    row = screen.row("no. {index + 1}")
+    has_room = row.cells.any(cell => cell.char_count() > 1)
+    expect row.note == noted(weighing.tilt)
+    expect row.cells == weighing.load.map(place => {
+      "{if has_room { pan_letter(place) } else { "" }}{arrow(place, weighing.tilt)}"
+    })
+  }
+
+  for index in first_empty..@puzzle.weighings {
+    expect screen.row("no. {index + 1}") == Row { cells: List.filled(@puzzle.coins, ""), note: "" }
+  }
+}
+
+fn Match.check_title(self, screen: Screen) {
+  left = @puzzle.weighings - @record.size
+  allowance = "{left} weighing{if left == 1 { "" } else { "s" }} left"
+  dots = "●".repeat(left) + "○".repeat(@record.size)
+  expect screen.title() == "{@puzzle.title}: {@puzzle.coins} coins {allowance} {dots}"
+}
+
+// Makes a weighing, and checks the screen before and after the beam is let go.
+fn Match.check_weighing(edit self, load: [Place]) {
+  waiting = @player.sees(keys_to_load(load))
+  pan = load.count(place => place is :left)
+  expect waiting.balance() == Weighing { load: copy load, tilt: :level }
+  expect waiting.row("no. {@record.size + 1}") == Row {
+    cells: load.map(place => if place is :aside { "·" } else { pan_letter(place) }),
+    note: "{pan} against {pan}",
+  }
+
+  screen = @player.sees("\r")
+  weighing = screen.balance()
+  expect weighing.load == load
+  expect model.hardest_results(model.explanations(@puzzle.coins, @record), load).has(weighing.tilt)
+  expect screen.message().starts_with(said(weighing.tilt))
+  @record.push(weighing)
+  @check_record(screen, @record.size + 1)
+  @check_title(screen)
+}
+
+test "the balance, the record and the opponent agree on each of the three results" {
+  window = each(Window.all)
+  var seen = Set<Tilt>()
+  for seed in 0..12 {
+    var game = Match(:dozen, window, seed)
+    game.check_weighing(screen.load_of(12, "abcd", "efgh"))
+    seen.add(game.record[0].tilt)
+  }
+
+  expect seen.size == 3
+}
+
+test "every weighing of a game is shown as it happened" (
+  window: Window,
+  manners: [Manner; 4],
+  seed: u32,
+) {
+  var game = Match(each(Puzzle.all), window, seed), rng = random.new(seed)
+  for manner in manners[..game.puzzle.weighings] {
+    game.check_weighing(game.next_load(manner, edit rng))
+  }
+}

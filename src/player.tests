@@ -1,0 +1,51 @@
+// Plays the game by its keys. A Session runs the view with no terminal.
+import extra/term_ui as ui
+import extra/tui { Frame }
+import ./app { App }
+import ./balance { Place }
+import ./game { Puzzle }
+import ./screen { Screen, letters_at }
+import ./view
+
+pub const backspace = "\x7f"
+pub const escape = "\x1b"
+pub const up_arrow = "\x1b[A"
+pub const left_arrow = "\x1b[D"
+pub const right_arrow = "\x1b[C"
+
+pub type Player { pub state: App, pub session: ui.Session }
+
+pub fn Player.at_menu(size: (Int, Int) = (80, 24), seed: Int = 1) -> Player {
+  Player { state: App.new(seed), session: ui.Session.new(size) }
+}
+
+pub fn Player.new(puzzle: Puzzle = :dozen, size: (Int, Int) = (80, 24), seed: Int = 1) -> Player {
+  var player = Player.at_menu(size, seed)
+  player.state.start(puzzle)
+  player
+}
+
+pub fn Player.frame(edit self) -> Frame {
+  @session.render((edit provider) => with ui.View = edit provider { view.show(edit @state) })
+}
+
+// Returns the text on the screen after these keys, with each run of spaces as one.
+pub fn Player.press(edit self, keys: Str) -> Text {
+  @session.send_keys(keys, uses_alt: false)
+  @frame().text().lines().map(line => line.words().list().join(" ")).join("\n")
+}
+
+// Returns the screen after these keys, once the beam has come to rest.
+pub fn Player.sees(edit self, keys: Str) -> Screen {
+  @session.send_keys(keys, uses_alt: false)
+  frame = @frame()
+  if not @state.is_swinging() { return Screen(frame) }
+  while @state.is_swinging() { @state.advance_swing() }
+  Screen(@frame())
+}
+
+pub fn Player.says(edit self, keys: Str) -> Text { @sees(keys).message() }
+
+pub fn keys_to_load(load: [Place]) -> Text {
+  "{letters_at(load, :left)} {letters_at(load, :right)}"
+}

@@ -1,0 +1,112 @@
+// Reads a screen as a player does, by what's drawn where. It calls nothing of the program's.
+import extra/tui { Frame }
+import ./balance { Place, Weighing }
+
+const alphabet = "abcdefghijklmnopqrstuvwxyzABCDEFGHIJKLM"
+
+pub fn letter(coin: Size) -> Str { alphabet[coin..coin + 1] }
+
+pub fn letters_at(load: [Place], pan: Place) -> Text {
+  var letters = ""
+  for coin, place in load {
+    if place == pan { letters.add(letter(coin)) }
+  }
+
+  letters
+}
+
+pub fn load_of(coins: Size, left: Str, right: Str) -> List<Place> {
+  List.filled_by(coins, coin => {
+    if left.contains(letter(coin)) {
+      Place.left
+    } else if right.contains(letter(coin)) {
+      Place.right
+    } else {
+      Place.aside
+    }
+  })
+}
+
+pub type Screen { lines: List<Text> }
+
+// A row of the record: what's under each coin's letter, and the words after those.
+pub data Row { cells: List<Text>, note: Text }
+
+pub fn Screen.new(frame: Frame) -> Screen {
+  Screen { lines: frame.text().lines().map(line => line.pad_end(frame.columns)) }
+}
+
+fn between(line: Str, from: Int, to: Int) -> Text {
+  var text = ""
+  for char in line.char_list()[from..to] { text.push_char(char) }
+  text.trim()
+}
+
+fn Screen.width(self) -> Int { @lines[0].char_count() }
+
+pub fn Screen.title(self) -> Text { @lines[0].words().list().join(" ") }
+
+// The message is on the three rows above the two rows of keys.
+pub fn Screen.message(self) -> Text {
+  @lines.last_items(5).first_items(3).map(line => line.trim()).join(" ").trim()
+}
+
+fn Screen.find_row(self, label: Str) -> Int? {
+  @lines[..@lines.size - 5].find_where(line => line.trim().starts_with(label))
+}
+
+// The row of coins' letters at the top of the record.
+fn Screen.heading(self) -> Int {
+  (@find_row("start") else @find_row("no. 1") else panic("there's no record")) - 1
+}
+
+fn Screen.coin_columns(self) -> List<Int> {
+  var columns = List<Int>()
+  for column, char in @lines[@heading()].char_list() {
+    if char == ' ' { continue }
+    expect "{char}" == letter(columns.size)
+    columns.push(column)
+  }
+
+  columns
+}
+
+pub fn Screen.row(self, label: Str) -> Row {
+  line = @lines[@find_row(label) else panic("there's no row {label}")]
+  var edges = @coin_columns()
+  var end = edges[edges.size - 1]
+  while line.char_list()[end] != ' ' { end += 1 }
+  edges.push(end)
+  Row {
+    cells: List.filled_by(edges.size - 1, coin => between(line, edges[coin], edges[coin + 1])),
+    note: between(line, end, @width()),
+  }
+}
+
+// The letters that are piled on the pan between these columns, and how far down its rim is.
+fn Screen.pan(self, from: Int, to: Int, label: Str) -> (Text, Int) {
+  rows = @lines[1..@heading()].map(line => between(line, from, to))
+  rim = rows.find_where(row => row.contains("█")) else panic("there's no {label} pan")
+  expect rows[rim + 1].contains(label)
+  (rows[..rim].join(""), rim)
+}
+
+// The weighing that the picture of the balance shows.
+pub fn Screen.balance(self) -> Weighing {
+  // The five columns in the middle have the stand.
+  (left, left_depth) = @pan(0, @width() / 2 - 2, "left")
+  (right, right_depth) = @pan(@width() / 2 + 3, @width(), "right")
+  load = load_of(@coin_columns().size, left, right)
+  expect (left + right).bytes.count(byte => byte.is_letter())
+    == load.count(place => place != :aside)
+  Weighing {
+    load,
+    tilt: if left_depth > right_depth {
+      :left_down
+    } else if left_depth < right_depth {
+      :right_down
+    } else {
+      :level
+    },
+  }
+}
