@@ -1,13 +1,14 @@
 // Plays whole games by their keys, and checks all that the screen says against the model. What the
 // scale did is read from the picture of the balance, and never from the program's state.
 import random
-import ./balance { Place, Tilt, Weighing }
+import ./balance { Culprit, Fault, Place, Tilt, Weighing }
 import ./game { Puzzle }
+import ./look
 import ./model
-import ./player { Player, keys_to_load }
-import ./screen { Row, Screen }
+import ./player { Player, keys_to_accuse, keys_to_load }
+import ./screen { Row, Screen, letter }
 import ./strategy
-import ./suspects
+import ./suspects { Status }
 
 // The smallest window, the usual one and a large one, which space the record's columns differently.
 type Window = smallest | usual | large
@@ -24,6 +25,11 @@ type Match { player: Player, puzzle: Puzzle, record: List<Weighing> = [] }
 
 fn Match.new(puzzle: Puzzle, window: Window, seed: Int) -> Match {
   Match { player: Player(puzzle, window_size(window, puzzle), seed), puzzle }
+}
+
+// The explanations that fit the first `done` results.
+fn Match.fitting(self, done: Int) -> List<Culprit> {
+  model.explanations(@puzzle.coins, @record[..done])
 }
 
 // A sound weighing keeps a sure win. A timid one is a coin against a coin, and seldom does.
@@ -99,7 +105,7 @@ fn Match.check_weighing(edit self, load: [Place]) {
   screen = @player.sees("\r")
   weighing = screen.balance()
   expect weighing.load == load
-  expect model.hardest_results(model.explanations(@puzzle.coins, @record), load).has(weighing.tilt)
+  expect model.hardest_results(@fitting(@record.size), load).has(weighing.tilt)
   expect screen.message().starts_with(said(weighing.tilt))
   @record.push(weighing)
   @check_record(screen, @record.size + 1)
@@ -127,4 +133,94 @@ test "every weighing of a game is shown as it happened" (
   for manner in manners[..game.puzzle.weighings] {
     game.check_weighing(game.next_load(manner, edit rng))
   }
+}
+
+// Makes weighings in these manners, for as long as any are left.
+fn Match.play(edit self, manners: [Manner], edit rng: random.Rng) {
+  for manner in manners.first_items(@puzzle.weighings) {
+    load = @next_load(manner, edit rng)
+    @record.push(Weighing { load, tilt: @player.sees("{keys_to_load(load)}\r").balance().tilt })
+  }
+}
+
+fn charge(culprit: Culprit) -> Text {
+  "coin {letter(culprit.coin)} is {if culprit.fault is :heavy { "heavy" } else { "light" }}"
+}
+
+table status_for(may_be_heavy: Bool, may_be_light: Bool) -> Status {
+  true  | true  => :heavy_or_light
+  true  | false => :maybe_heavy
+  false | true  => :maybe_light
+  false | false => :genuine
+}
+
+fn Match.statuses(self, done: Int) -> List<Status> {
+  fitting = @fitting(done)
+  List.filled_by(
+    @puzzle.coins,
+    coin => status_for(
+      fitting.has(Culprit { coin, fault: :heavy }),
+      fitting.has(Culprit { coin, fault: :light }),
+    ),
+  )
+}
+
+// The culprit whose sign is in the verdict's "false" row.
+fn shown_culprit(screen: Screen) -> Culprit {
+  row = screen.row("false")
+  coin = row.cells.find_where(cell => not cell.is_empty()) else panic("no coin is false")
+  expect row.cells.filter(cell => not cell.is_empty()).join("") is "+" | "-"
+  culprit = Culprit { coin, fault: if row.cells[coin] == "+" { :heavy } else { :light } }
+  expect "coin {row.note}" == charge(culprit)
+  culprit
+}
+
+fn Match.check_verdict(edit self, accused: Culprit) {
+  expect @player.says(keys_to_accuse(accused)).starts_with("You say that {charge(accused)}.")
+  screen = @player.sees("\r")
+  (shown, fitting) = (shown_culprit(screen), @fitting(@record.size))
+  expect fitting.has(shown)
+  expect (shown == accused) == (fitting == [accused])
+  expect (shown.coin != accused.coin) == fitting.any(other => other.coin != accused.coin)
+
+  rebuttal = "I say {charge(shown)}, and that fits every result."
+  expect screen.message()
+    == if fitting == [accused] {
+      "You win! I admit it: {charge(accused)}. Nothing else fits the record."
+    } else if fitting.has(accused) {
+      "You lose. It could have been true that {charge(accused)}, but you didn't prove it. {rebuttal}"
+    } else {
+      "You lose. The record rules out that {charge(accused)}. {rebuttal}"
+    }
+
+  var styles = @statuses(@record.size).map(status => look.coin_style(status))
+  styles[shown.coin] = look.accused_coin
+  expect screen.coin_styles() == styles
+  expect screen.balance() == @weighing_at(@record.size)
+  @check_record(screen, @record.size)
+  @check_title(screen)
+}
+
+// What belongs on the balance after `done` weighings.
+fn Match.weighing_at(self, done: Int) -> Weighing {
+  if done > 0 { return @record[done - 1] }
+  Weighing { load: List.filled(@puzzle.coins, Place.aside), tilt: :level }
+}
+
+test "every accusation in a game of three coins gets a true verdict" {
+  var game = Match(:pocket, :usual, each(0..3)), rng = random.new(0)
+  game.play(List.filled(each(0..=2), Manner.sound), edit rng)
+  game.check_verdict(Culprit { coin: each(0..3), fault: each(Fault.all) })
+}
+
+// Half of the time, this is an explanation that fits the record.
+fn Match.guess(self, edit rng: random.Rng) -> Culprit {
+  culprits = @fitting(if rng.below(2) == 0 { 0 } else { @record.size })
+  culprits[rng.below(culprits.size)]
+}
+
+test "the verdict on any game is true" (window: Window, manners: List<Manner>, seed: u32) {
+  var game = Match(each(Puzzle.all), window, seed), rng = random.new(seed)
+  game.play(manners, edit rng)
+  game.check_verdict(game.guess(edit rng))
 }

@@ -2,9 +2,9 @@
 import extra/term_ui as ui
 import extra/tui { Frame }
 import ./app { App }
-import ./balance { Place }
+import ./balance { Culprit, Place }
 import ./game { Puzzle }
-import ./screen { Screen, letters_at }
+import ./screen { Screen, letter, letters_at }
 import ./view
 
 pub const backspace = "\x7f"
@@ -48,4 +48,8 @@ pub fn Player.says(edit self, keys: Str) -> Text { @sees(keys).message() }
 
 pub fn keys_to_load(load: [Place]) -> Text {
   "{letters_at(load, :left)} {letters_at(load, :right)}"
+}
+
+pub fn keys_to_accuse(culprit: Culprit) -> Text {
+  "!{letter(culprit.coin)}{if culprit.fault is :heavy { "+" } else { "-" }}"
 }

@@ -1,5 +1,5 @@
 // Reads a screen as a player does, by what's drawn where. It calls nothing of the program's.
-import extra/tui { Frame }
+import extra/tui { Frame, Style }
 import ./balance { Place, Weighing }
 
 const alphabet = "abcdefghijklmnopqrstuvwxyzABCDEFGHIJKLM"
@@ -27,13 +27,13 @@ pub fn load_of(coins: Size, left: Str, right: Str) -> List<Place> {
   })
 }
 
-pub type Screen { lines: List<Text> }
+pub type Screen { lines: List<Text>, frame: Frame }
 
 // A row of the record: what's under each coin's letter, and the words after those.
 pub data Row { cells: List<Text>, note: Text }
 
 pub fn Screen.new(frame: Frame) -> Screen {
-  Screen { lines: frame.text().lines().map(line => line.pad_end(frame.columns)) }
+  Screen { lines: frame.text().lines().map(line => line.pad_end(frame.columns)), frame }
 }
 
 fn between(line: Str, from: Int, to: Int) -> Text {
@@ -69,6 +69,22 @@ fn Screen.coin_columns(self) -> List<Int> {
   }
 
   columns
+}
+
+fn Screen.style_at(self, column: Int, row: Int) -> Style {
+  var end = 0
+  for run in @frame.runs()[row] {
+    end += run.text.char_count()
+    if column < end { return run.style }
+  }
+
+  Style {}
+}
+
+// The style of each coin's letter at the top of the record.
+pub fn Screen.coin_styles(self) -> List<Style> {
+  heading = @heading()
+  @coin_columns().map(column => @style_at(column, heading))
 }
 
 pub fn Screen.row(self, label: Str) -> Row {
