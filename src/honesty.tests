@@ -5,7 +5,7 @@ import ./balance { Culprit, Fault, Place, Tilt, Weighing }
 import ./game { Puzzle }
 import ./look
 import ./model
-import ./player { Player, keys_to_accuse, keys_to_load }
+import ./player { Player, keys_to_accuse, keys_to_load, left_arrow, right_arrow }
 import ./screen { Row, Screen, letter }
 import ./strategy
 import ./suspects { Status }
@@ -125,22 +125,25 @@ test "the balance, the record and the opponent agree on each of the three result
 }
 
 test "every weighing of a game is shown as it happened" (
+  puzzle: Puzzle,
   window: Window,
   manners: [Manner; 4],
   seed: u32,
 ) {
-  var game = Match(each(Puzzle.all), window, seed), rng = random.new(seed)
+  var game = Match(puzzle, window, seed), rng = random.new(seed)
   for manner in manners[..game.puzzle.weighings] {
     game.check_weighing(game.next_load(manner, edit rng))
   }
 }
 
+fn Match.weigh(edit self, load: [Place]) {
+  tilt = @player.sees("{keys_to_load(load)}\r").balance().tilt
+  @record.push(Weighing { load: copy load, tilt })
+}
+
 // Makes weighings in these manners, for as long as any are left.
 fn Match.play(edit self, manners: [Manner], edit rng: random.Rng) {
-  for manner in manners.first_items(@puzzle.weighings) {
-    load = @next_load(manner, edit rng)
-    @record.push(Weighing { load, tilt: @player.sees("{keys_to_load(load)}\r").balance().tilt })
-  }
+  for manner in manners.first_items(@puzzle.weighings) { @weigh(@next_load(manner, edit rng)) }
 }
 
 fn charge(culprit: Culprit) -> Text {
@@ -219,8 +222,148 @@ fn Match.guess(self, edit rng: random.Rng) -> Culprit {
   culprits[rng.below(culprits.size)]
 }
 
-test "the verdict on any game is true" (window: Window, manners: List<Manner>, seed: u32) {
-  var game = Match(each(Puzzle.all), window, seed), rng = random.new(seed)
+test "the verdict on any game is true" (
+  puzzle: Puzzle,
+  window: Window,
+  manners: List<Manner>,
+  seed: u32,
+) {
+  var game = Match(puzzle, window, seed), rng = random.new(seed)
   game.play(manners, edit rng)
   game.check_verdict(game.guess(edit rng))
+}
+
+// The slow model can't search the larger puzzles, so this counts: k weighings tell 3^k explanations
+// apart. strategy_proof shows that this is exact once a weighing has been made.
+fn is_winnable(culprits: Int, weighings: Int) -> Bool { culprits <= 3.pow(weighings) }
+
+// The step of the replay that should take the blame, and the note that it should have.
+fn Match.blame(self, accused: Culprit) -> (Int, Text)? {
+  for done in 1..=@record.size {
+    if not is_winnable(@fitting(done).size, @puzzle.weighings - done) { return (done, "slipped") }
+  }
+
+  fitting = @fitting(@record.size)
+  if fitting == [accused] { return none }
+  (@record.size, if fitting.size == 1 { "misnamed" } else { "guessed" })
+}
+
+// The advice has to be a weighing that the scale would accept after the first `done`, and after
+// which every result can be won.
+fn Match.check_advice(self, advice: Str, done: Int) {
+  ["Weighing", left, "against", right, "would", "have", "kept", "it."] =
+    advice.words().list() else panic("this isn't advice: {advice}")
+  load = screen.load_of(@puzzle.coins, left, right)
+  expect keys_to_load(load) == "{left} {right}" and left.size == right.size
+  for tilt in Tilt.all {
+    survivors = @fitting(done).count(culprit => model.tilt_if(culprit, load) == tilt)
+    expect is_winnable(survivors, @puzzle.weighings - done - 1)
+  }
+}
+
+fn Match.survivors_text(self, done: Int) -> Text {
+  @fitting(done).size.with_noun("suspect", "suspects")
+}
+
+table limit_text(weighings_left: Int) -> Str {
+  0    => "no weighing was left"
+  1    => "1 weighing can tell only 3 apart"
+  2    => "2 weighings can tell only 9 apart"
+  else => "3 weighings can tell only 27 apart"
+}
+
+fn Match.check_reproach(self, message: Str, done: Int, note: Str) {
+  reason =
+    message.strip_prefix("Your sure win slipped away here: ") else panic("no slip: {message}")
+  (cause, advice) = reason.cut_text(". ")
+  survivors = @survivors_text(done)
+  if note == "slipped" {
+    expect cause == "{survivors} survived, and {limit_text(@puzzle.weighings - done)}"
+    @check_advice(advice else "", done - 1)
+  } else if note == "guessed" {
+    expect cause == "you accused while {survivors} remained"
+    @check_advice(advice else "", done)
+  } else {
+    expect reason == "only one suspect was left, and you named another."
+  }
+}
+
+fn Match.check_commentary(self, message: Str, done: Int, accused: Culprit) {
+  blame = @blame(accused)
+  if blame is some((step, note)) and step == done { return @check_reproach(message, done, note) }
+  survivors = @survivors_text(done)
+  expect message
+    == if done == 0 {
+      "Each coin may be heavy (+) or light (-), which makes {survivors}. You start with a sure win."
+    } else if not is_winnable(@fitting(done).size, @puzzle.weighings - done) {
+      "Weighing {done} left {survivors}. The win was already gone."
+    } else if done == @record.size {
+      "Weighing {done} left {survivors}. You named it, and never gave me a chance."
+    } else {
+      "Weighing {done} left {survivors}. Your win was still sure."
+    }
+}
+
+table survivor_sign(status: Status) -> Text {
+  :heavy_or_light => "±"
+  :maybe_heavy    => "+"
+  :maybe_light    => "-"
+  :genuine        => "·"
+}
+
+fn Match.check_replay_step(self, screen: Screen, current: Int, accused: Culprit) {
+  expect screen.balance() == @weighing_at(current)
+  expect screen.coin_styles() == @statuses(current).map(status => look.coin_style(status))
+  @check_commentary(screen.message(), current, accused)
+  for done in 0..=@record.size {
+    label = if done == 0 { "start" } else { "no. {done}" }
+    var note = "{@fitting(done).size} left"
+    if @blame(accused) is some((step, word)) and step == done { note.add(", {word}") }
+    expect screen.row(label) == Row { cells: @statuses(done).map(survivor_sign), note }
+    expect screen.is_current(label) == (done == current)
+  }
+
+  expect not screen.has_row("no. {@record.size + 1}")
+}
+
+// Accuses, steps through the replay and tries to go past its end, and then steps back.
+fn Match.check_replay(edit self, accused: Culprit) {
+  @check_replay_step(@player.sees("{keys_to_accuse(accused)}\r\r"), 0, accused)
+  for step in 1..=@record.size + 1 {
+    @check_replay_step(@player.sees(right_arrow), min(step, @record.size), accused)
+  }
+
+  @check_replay_step(@player.sees(left_arrow), max(@record.size - 1, 0), accused)
+}
+
+test "the replay is true wherever a weighing slips, and its advice fits that step" {
+  var game = Match(each(Puzzle.dozen, Puzzle.mint), :smallest, each(0..3)), rng = random.new(0)
+  sound = each(0..game.puzzle.weighings)
+  game.play(List.filled(sound, Manner.sound), edit rng)
+
+  // A repeated weighing tells nothing new, and a timid opening tells too little.
+  while game.record.size < game.puzzle.weighings {
+    game.weigh(game.record.last()?.load else game.next_load(:timid, edit rng))
+  }
+
+  accused = game.guess(edit rng)
+  expect game.blame(accused) == (sound + 1, "slipped")
+  game.check_replay(accused)
+}
+
+test "the replay is true of a win, a wrong name and a guess at any step" {
+  var game = Match(each(Puzzle.purse, Puzzle.dozen), :usual, each(0..3)), rng = random.new(0)
+  game.play(List.filled(each(0..=3), Manner.sound), edit rng)
+  game.check_replay(Culprit { ..game.fitting(game.record.size)[0], fault: each(Fault.all) })
+}
+
+test "the replay of any game is true" (
+  puzzle: Puzzle,
+  window: Window,
+  manners: List<Manner>,
+  seed: u32,
+) {
+  var game = Match(puzzle, window, seed), rng = random.new(seed)
+  game.play(manners, edit rng)
+  game.check_replay(game.guess(edit rng))
 }

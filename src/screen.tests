@@ -87,6 +87,14 @@ pub fn Screen.coin_styles(self) -> List<Style> {
   @coin_columns().map(column => @style_at(column, heading))
 }
 
+// Whether this row's label is picked out.
+pub fn Screen.is_current(self, label: Str) -> Bool {
+  row = @find_row(label) else panic("there's no row {label}")
+  @style_at(@lines[row].bytes.skip(0, " "), row).reverse
+}
+
+pub fn Screen.has_row(self, label: Str) -> Bool { @find_row(label) is not none }
+
 pub fn Screen.row(self, label: Str) -> Row {
   line = @lines[@find_row(label) else panic("there's no row {label}")]
   var edges = @coin_columns()
