@@ -37,3 +37,14 @@ test "it says so if there's no terminal" {
   Terminal.attached = false
   expect main() == 1 and Log.lines.any(line => line.contains("can't use the terminal"))
 }
+
+test "a tie isn't broken the same way in every run" {
+  run_as_written()
+  for _ in 0..30 {
+    Stdin.after(1s, "4abcd efgh\r")
+    Stdin.after(2s, "\x03")
+    _ = main()
+  }
+
+  for result in ["left pan sank", "right pan sank", "level"] { expect Stdout.out.contains(result) }
+}

@@ -10,6 +10,11 @@ pub fn answer(statuses: [Status], load: [Place], favorite: Tilt) -> Tilt {
     explanations(narrowed(statuses, load, tilt)) <= explanations(narrowed(statuses, load, result))
   }
 
+  claim if explanations(narrowed(statuses, load, favorite))
+      == explanations(narrowed(statuses, load, result)) {
+    result == favorite
+  }
+
   left = suspects.count(suspects.after(statuses, load, :left_down))
   right = suspects.count(suspects.after(statuses, load, :right_down))
   level = suspects.count(suspects.after(statuses, load, :level))

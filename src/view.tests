@@ -1,3 +1,4 @@
+import ./balance { Tilt }
 import ./game { Puzzle }
 import ./model
 import ./player { Player, backspace, escape, left_arrow, right_arrow, up_arrow }
@@ -201,4 +202,22 @@ test "the largest puzzle goes on into capital letters" {
   screen = player.press("a AM")
   expect screen.contains("a-z A-M coin")
   expect screen.contains("no. 1 L·· ··· ··· ··· ··· ··· ··· ··· ··R ··· ··· ··· ··R 1 against 2")
+}
+
+test "a three-way tie goes each way about as often, game after game" {
+  var player = Player(seed: each(1..=3))
+  tilts = List.filled_by(60, _ => player.sees("{escape}4abcd efgh\r").balance().tilt)
+  for tilt in Tilt.all { expect tilts.count(other => other == tilt) >= 10 }
+}
+
+test "each tie in a game is broken afresh" {
+  // The first weighing is a three-way tie, and after any result the second is a two-way one.
+  var outcomes = Set<List<Tilt>>()
+  for seed in 0..60 {
+    var player = Player(:pocket, seed: seed)
+    first = player.sees("a b\r").balance().tilt
+    outcomes.add([first, player.sees("a c\r").balance().tilt])
+  }
+
+  expect outcomes.size == 6
 }
