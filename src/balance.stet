@@ -39,3 +39,43 @@ pub fn Culprit.explains(self, record: [Weighing]) -> Bool {
 
 // Uneven pans would tip whatever the false coin is, and so tell nothing.
 pub fn is_even(load: [Place]) -> Bool { count_at(load, :left) == count_at(load, :right) }
+
+// What a pan holds, if a genuine coin is 10 grams and the false one is a gram off.
+spec fn grams_on(load: [Place], pan: Place, culprit: Culprit) -> Int {
+  last = load.size - 1
+  if last < 0 { return 0 }
+  grams = if last != culprit.coin { 10 } else if culprit.fault is :heavy { 11 } else { 9 }
+  grams_on(load[..last], pan, culprit) + if load[last] == pan { grams } else { 0 }
+}
+
+proof fn only_the_false_coin_is_off(load: [Place], pan: Place, culprit: Culprit) {
+  spec is_on_pan = culprit.coin < load.size and load[culprit.coin] == pan
+  spec excess = if not is_on_pan { 0 } else if culprit.fault is :heavy { 1 } else { -1 }
+  claim grams_on(load, pan, culprit) == 10 * load.count_of(pan) + excess
+
+  if load.size > 0 {
+    only_the_false_coin_is_off(load[..load.size - 1], pan, culprit)
+  }
+}
+
+spec fn obeys_gravity(weighing: Weighing, culprit: Culprit) -> Bool {
+  (left, right) =
+    (grams_on(weighing.load, :left, culprit), grams_on(weighing.load, :right, culprit))
+  (weighing.tilt is :left_down) == (left > right)
+    and (weighing.tilt is :right_down) == (left < right)
+}
+
+// The other claims take `explains` as given. This one ties it to a real balance, on which the pan
+// with more grams sinks.
+pub proof fn explains_means_the_heavier_pan_sank(culprit: Culprit, record: [Weighing]) {
+  require every weighing in record { culprit.coin < weighing.load.size and is_even(weighing.load) }
+  claim culprit.explains(record) == every weighing in record { obeys_gravity(weighing, culprit) }
+
+  prove every weighing in record {
+    obeys_gravity(weighing, culprit)
+      == (tilt_for(weighing.load[culprit.coin], culprit.fault) == weighing.tilt)
+  } by {
+    only_the_false_coin_is_off(weighing.load, :left, culprit)
+    only_the_false_coin_is_off(weighing.load, :right, culprit)
+  }
+}
