@@ -1,6 +1,6 @@
 // One game, from the first weighing to the accusation.
 import ./balance { Culprit, Place, Tilt, Weighing, count_at }
-import ./opponent
+import ./opponent { is_hardest }
 import ./strategy { WeighingCount, can_force_win, is_fair, is_reachable }
 import ./suspects { CoinCount, Status, narrowed }
 
@@ -35,12 +35,46 @@ pub type Game {
   // The scale never lies.
   claim any culprit: Culprit { culprit.coin < @puzzle.coins and culprit.explains(@record) }
   claim is_reachable(suspects.surviving(@puzzle.coins, @record))
+  claim every done in 0..@record.size {
+    is_hardest(
+      suspects.surviving(@puzzle.coins, @record[..done]),
+      @record[done].load,
+      @record[done].tilt,
+    )
+  }
+  claim if @verdict is some(verdict) { is_just(verdict, @puzzle.coins, @record) }
+  // No result is taken back, and nothing changes after the verdict.
+  claim every method { is_later(old self, self) }
+
+// Whether `game` is `before`, or carries on from it.
+pub spec fn is_later(before: Game, game: Game) -> Bool {
+  game.puzzle == before.puzzle
+    and game.record.size >= before.record.size
+    and game.record[..before.record.size] == before.record
+    and (before.verdict is none or game == before)
+}
+
+// The culprit that the game ends on fits the record. It's the accused only if nothing else fits,
+// and the accused's coin only if no other coin does.
+spec fn is_just(verdict: Verdict, coins: Int, record: [Weighing]) -> Bool {
+  shown = verdict.rebuttal else verdict.accused
+  verdict.rebuttal != verdict.accused
+    and shown.coin < coins
+    and shown.explains(record)
+    and every other: Culprit {
+      if other.coin < coins and other.explains(record) {
+        (shown != verdict.accused or other == shown)
+          and (shown.coin != verdict.accused.coin or other.coin == shown.coin)
+      }
+    }
+}
 
 pub fn Game.new(puzzle: Puzzle) -> Game {
   claim result.puzzle == puzzle and result.record.is_empty() and result.verdict is none
 
-  // Every puzzle can be won.
+  // Every puzzle can be won, and needs all of its weighings for that.
   claim can_force_win(result.statuses(), puzzle.weighings)
+  claim not can_force_win(result.statuses(), puzzle.weighings - 1)
 
   proof starts_well(puzzle)
   Game { puzzle }
@@ -125,7 +159,9 @@ pub fn Game.accuse(edit self, accused: Culprit) {
 pub proof fn starts_well(puzzle: Puzzle) {
   spec statuses = suspects.surviving(puzzle.coins, [])
   claim is_reachable(statuses) and can_force_win(statuses, puzzle.weighings)
+  claim not can_force_win(statuses, puzzle.weighings - 1)
   claim Culprit { coin: 0, fault: :heavy }.explains([])
 
-  strategy.opening_is_winnable(statuses, puzzle.weighings)
+  strategy.opening_limit(statuses, puzzle.weighings)
+  strategy.opening_limit(statuses, puzzle.weighings - 1)
 }

@@ -2,18 +2,19 @@
 import ./balance { Culprit, Fault, Place, Tilt }
 import ./suspects { Status, explanations, narrowed }
 
+// No other result of this load leaves more explanations.
+pub spec fn is_hardest(statuses: [Status], load: [Place], tilt: Tilt) -> Bool {
+  every other: Tilt {
+    explanations(narrowed(statuses, load, other)) <= explanations(narrowed(statuses, load, tilt))
+  }
+}
+
 // The result that leaves the most explanations, which is also the one that takes the most further
 // weighings to resolve. `favorite` only breaks ties.
 pub fn answer(statuses: [Status], load: [Place], favorite: Tilt) -> Tilt {
   require load.size == statuses.size
-  claim every tilt: Tilt {
-    explanations(narrowed(statuses, load, tilt)) <= explanations(narrowed(statuses, load, result))
-  }
-
-  claim if explanations(narrowed(statuses, load, favorite))
-      == explanations(narrowed(statuses, load, result)) {
-    result == favorite
-  }
+  claim is_hardest(statuses, load, result)
+  claim if is_hardest(statuses, load, favorite) { result == favorite }
 
   left = suspects.count(suspects.after(statuses, load, :left_down))
   right = suspects.count(suspects.after(statuses, load, :right_down))

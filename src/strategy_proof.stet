@@ -287,10 +287,11 @@ proof fn limit_is_exact(statuses: [Status], weighings: Int) {
   }
 }
 
-pub proof fn opening_is_winnable(statuses: [Status], weighings: Int) {
+pub proof fn opening_limit(statuses: [Status], weighings: Int) {
   require every status in statuses { status == :heavy_or_light }
-  require 3 <= statuses.size <= 1 << 48, 2 * statuses.size + 3 <= 3.power(weighings)
-  claim is_reachable(statuses) and can_force_win(statuses, weighings)
+  require 3 <= statuses.size <= 1 << 48
+  claim is_reachable(statuses)
+  claim can_force_win(statuses, weighings) == (2 * statuses.size + 3 <= 3.power(weighings))
 
   count_by_status(statuses)
   limit_is_exact(statuses, weighings)
