@@ -3,6 +3,7 @@
 // A weighing has three results, so k of them can tell at most 3^k explanations apart. `best_load`
 // reaches that limit by sharing the explanations among the results as evenly as it can.
 import ./balance { Place, Tilt }
+import ./opponent
 import ./suspects { Status, coins_with, explanations, narrowed }
 
 part strategy_proof
@@ -149,13 +150,33 @@ pub fn best_load(statuses: [Status]) -> List<Place> {
   load
 }
 
-pub proof fn best_load_keeps_a_sure_win(statuses: [Status], weighings: Int, tilt: Tilt) {
+// Good advice: the scale would accept this load, and every result of it leaves a sure win.
+pub spec fn keeps_sure_win(statuses: [Status], load: [Place], weighings: Int) -> Bool {
+  weighings > 0
+    and is_fair(load, statuses.size)
+    and load.has(:left)
+    and every tilt: Tilt { can_force_win(narrowed(statuses, load, tilt), weighings - 1) }
+}
+
+pub proof fn best_load_keeps_a_sure_win(statuses: [Status], weighings: Int) {
   require is_reachable(statuses), statuses.size <= 1 << 48
   require weighings > 0, can_force_win(statuses, weighings)
-  claim can_force_win(narrowed(statuses, best_load(statuses), tilt), weighings - 1)
+  claim every tilt: Tilt {
+    can_force_win(narrowed(statuses, best_load(statuses), tilt), weighings - 1)
+  }
+
+  claim if explanations(statuses) > 1 { keeps_sure_win(statuses, best_load(statuses), weighings) }
 
   load = best_load(statuses)
   limit_is_exact(statuses, weighings)
-  stays_reachable(statuses, load, tilt)
-  best_load_stays_within_limit(statuses, load, tilt, weighings)
+
+  // Empty pans would leave every explanation to a level result, which isn't an even split.
+  tally(statuses, load)
+  count_by_status(statuses)
+  prove if explanations(statuses) > 1 { load.count_of(:left) > 0 }
+  prove every tilt: Tilt { can_force_win(narrowed(statuses, load, tilt), weighings - 1) } by {
+    stays_reachable(statuses, load, tilt)
+    best_load_stays_within_limit(statuses, load, tilt, weighings)
+    limit_is_exact(narrowed(statuses, load, tilt), weighings - 1)
+  }
 }

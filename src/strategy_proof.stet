@@ -328,3 +328,17 @@ pub proof fn largest_result_is_hardest(
     count_by_status(narrowed(statuses, load, tilt))
   }
 }
+
+// A win that's sure after the hardest result was sure before the weighing. If it isn't, there was
+// more than one explanation to begin with.
+pub proof fn hardest_result_decides(statuses: [Status], load: [Place], tilt: Tilt, weighings: Int) {
+  require is_reachable(statuses), is_fair(load, statuses.size), statuses.size <= 1 << 48
+  require opponent.is_hardest(statuses, load, tilt), weighings > 0
+
+  spec after = narrowed(statuses, load, tilt)
+  claim if can_force_win(after, weighings - 1) { can_force_win(statuses, weighings) }
+  claim if not can_force_win(after, weighings - 1) { explanations(statuses) > 1 }
+
+  largest_result_is_hardest(statuses, load, tilt, weighings - 1)
+  results_share_explanations(statuses, load)
+}

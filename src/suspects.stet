@@ -96,3 +96,22 @@ pub proof fn is_explained(coins: CoinCount, record: [Weighing]) {
   claim (explanations(surviving(coins, record)) > 0)
     == any culprit: Culprit { culprit.coin < coins and culprit.explains(record) }
 }
+
+pub proof fn only_explanation(coins: CoinCount, record: [Weighing], culprit: Culprit) {
+  require every other: Culprit {
+    if other.coin < coins and other.explains(record) { other == culprit }
+  }
+
+  claim explanations(surviving(coins, record)) <= 1
+
+  statuses = surviving(coins, record)
+  prove every coin in 0..coins { statuses[coin].fault_count() <= Int(coin == culprit.coin) }
+  at_most_one(statuses, culprit.coin)
+}
+
+proof fn at_most_one(suspects: [Status], only: Int) {
+  require every coin, status in suspects { status.fault_count() <= Int(coin == only) }
+  claim explanations(suspects) <= Int(0 <= only < suspects.size)
+
+  if suspects.size > 0 { at_most_one(suspects[..suspects.size - 1], only) }
+}

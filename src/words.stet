@@ -4,7 +4,6 @@ import ./bench { Bench, Hint }
 import ./game { Game, Refusal, Verdict }
 import ./look { coin_key }
 import ./review { Slip }
-import ./strategy
 import ./suspects { Status }
 
 table refusal_text(reason: Refusal) -> Str {
@@ -83,9 +82,9 @@ fn letters_at(load: [Place], pan: Place) -> Text {
   letters
 }
 
-fn better_weighing(game: Game, done: Size) -> Text {
-  load = strategy.best_load(review.statuses_after(game, done))
-  "Weighing {letters_at(load, :left)} against {letters_at(load, :right)} would have kept it."
+fn advice(game: Game) -> Text {
+  load = review.better_load(game) else return ""
+  " Weighing {letters_at(load, :left)} against {letters_at(load, :right)} would have kept it."
 }
 
 fn slip_text(game: Game, slip: Slip) -> Text {
@@ -99,14 +98,13 @@ fn slip_text(game: Game, slip: Slip) -> Text {
         "{left.with_noun("weighing", "weighings")} can tell only {3.pow(left)} apart"
       }
 
-      "{survivors} survived, and {limit}. {better_weighing(game, at)}"
+      "{survivors} survived, and {limit}."
     }
-    :early_guess =>
-      "you accused while {survivors} remained. {better_weighing(game, game.record.size)}"
+    :early_guess => "you accused while {survivors} remained."
     :wrong_name => "only one suspect was left, and you named another."
   }
 
-  "Your sure win slipped away here: {reason}"
+  "Your sure win slipped away here: {reason}{advice(game)}"
 }
 
 pub fn replay_text(game: Game, done: Size) -> Text {
