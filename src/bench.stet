@@ -1,9 +1,9 @@
 // The player's side of one game: the coins that are waiting on the pans, and what a coin's key
 // does.
-import ./balance { Culprit, Fault, Place, Tilt }
-import ./game { Game, Puzzle, Refusal }
-import ./strategy
-import ./suspects { Status }
+import ./balance { Culprit, Fault, Place, Tilt, Weighing }
+import ./game { Game, Puzzle, Refusal, is_later }
+import ./strategy { can_force_win, keeps_sure_win }
+import ./suspects { Status, explanations }
 
 // What pressing a coin's key does.
 pub type Tool = left_pan | right_pan | marking(Status) | accusing(Accusation)
@@ -26,6 +26,10 @@ pub type Bench {
   // The coins on the pans, in the order that they were put there.
   loaded: List<(Size, Place)> = [],
 }
+  // No key wins back a weighing or an accusation, or hides that a hint was used.
+  claim every method {
+    is_later(old @game, @game) and (@used_hint or not old @used_hint)
+  }
 
 pub fn Bench.new(puzzle: Puzzle) -> Bench {
   Bench { game: Game.new(puzzle), marks: suspects.at_start(puzzle.coins) }
@@ -107,6 +111,19 @@ pub fn Bench.name_fault(edit self, fault: Fault) {
 
 // A first hint puts the marks right, and a second loads a winning weighing.
 pub fn Bench.hint(edit self) {
+  claim @game == old @game and @marks == @game.statuses() and @used_hint
+
+  spec left = explanations((old @game).statuses())
+  spec is_sure = can_force_win((old @game).statuses(), (old @game).weighings_left())
+  claim match @notice {
+    some(:hinted(:solved)) => left == 1
+    some(:hinted(:hopeless)) => not is_sure
+    some(:hinted(:marks_set)) => left > 1 and is_sure and old @marks != @marks
+    some(:hinted(:pans_loaded)) => keeps_sure_win(@game.statuses(), @load(), @game.weighings_left())
+    else => false
+  }
+
+  proof suspects.is_explained(@game.puzzle.coins, @game.record)
   statuses = @game.statuses()
   var hint = Hint.hopeless
   if suspects.count(statuses) == 1 {
@@ -115,14 +132,24 @@ pub fn Bench.hint(edit self) {
     hint = if @marks == statuses { :pans_loaded } else { :marks_set }
   }
 
-  if hint is :pans_loaded { @set_load(strategy.best_load(statuses)) }
+  if hint is :pans_loaded {
+    proof strategy.best_load_keeps_a_sure_win(statuses, @game.weighings_left())
+    @set_load(strategy.best_load(statuses))
+  }
+
   @choose(if hint is :solved { :accusing(:nobody) } else { :left_pan })
   (@marks, @used_hint, @notice) = (statuses, true, :hinted(hint))
 }
 
 fn Bench.set_load(edit self, load: [Place]) {
+  require load.size == @game.puzzle.coins
+  claim @load() == load
+
   @loaded.clear()
   for coin, place in load {
+    invariant every (other, pan) in @loaded { other < coin and load[other] == pan }
+    invariant every other in 0..coin { load[other] is :aside or @loaded.has((other, load[other])) }
+
     if place is not :aside { @loaded.push((coin, place)) }
   }
 }
@@ -130,6 +157,13 @@ fn Bench.set_load(edit self, load: [Place]) {
 // Makes the accusation if it's complete, or weighs if none is under way. `favorite` breaks ties
 // among the opponent's best answers.
 pub fn Bench.confirm(edit self, favorite: Tilt) {
+  claim match old @tool {
+    :accusing(:ready(culprit)) =>
+      @game.verdict?.accused == culprit and @game.record == old @game.record
+    :accusing(_) => @game == old @game
+    else => has_weighed(old self, self)
+  }
+
   match @tool {
     :accusing(:ready(culprit)) => @game.accuse(culprit)
     :accusing(_) => {}
@@ -137,7 +171,21 @@ pub fn Bench.confirm(edit self, favorite: Tilt) {
   }
 }
 
+// Just what was on the pans is weighed, and the result that's announced is the one that's recorded.
+// A refusal costs nothing, and has a reason.
+spec fn has_weighed(before: Bench, bench: Bench) -> Bool {
+  bench.game.verdict == before.game.verdict and match bench.notice {
+    some(:weighed(tilt)) =>
+      bench.game.record == before.game.record + [Weighing { load: before.load(), tilt }]
+    some(:refused(reason)) =>
+      bench.game == before.game and before.game.refusal(before.load()) == reason
+    else => false
+  }
+}
+
 fn Bench.weigh(edit self, favorite: Tilt) {
+  claim has_weighed(old self, self)
+
   @game.weigh(@load(), favorite) catch reason {
     @notice = :refused(reason)
     return

@@ -91,6 +91,14 @@ pub fn Game.statuses(self) -> List<Status> { suspects.surviving(@puzzle.coins, @
 pub fn Game.is_won(self) -> Bool { @verdict is some(verdict) and verdict.rebuttal is none }
 
 pub fn Game.refusal(self, load: [Place]) -> Refusal? {
+  claim match result {
+    some(:game_over) => @verdict is not none
+    some(:no_weighings_left) => @record.size == @puzzle.weighings
+    some(:uneven_pans) => load.count_of(:left) != load.count_of(:right)
+    some(:empty_pans) => not load.has(:left) and not load.has(:right)
+    none => true
+  }
+
   if @verdict is not none { return :game_over }
   if @weighings_left() == 0 { return :no_weighings_left }
   if not balance.is_even(load) { return :uneven_pans }
@@ -107,6 +115,7 @@ pub fn Game.weigh(edit self, load: [Place], favorite: Tilt) {
       and load.has(:left))
   claim @puzzle == old @puzzle and @verdict == old @verdict
   claim if fails { @record == old @record }
+  claim if (old self).refusal(load) is some(reason) { fails reason }
   claim if succeeds {
     any tilt: Tilt {
       @record == old @record + [Weighing { load: copy load, tilt }]
