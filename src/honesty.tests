@@ -248,17 +248,22 @@ fn Match.blame(self, accused: Culprit) -> (Int, Text)? {
   (@record.size, if fitting.size == 1 { "misnamed" } else { "guessed" })
 }
 
-// The advice has to be a weighing that the scale would accept after the first `done`, and after
-// which every result can be won.
-fn Match.check_advice(self, advice: Str, done: Int) {
-  ["Weighing", left, "against", right, "would", "have", "kept", "it."] =
-    advice.words().list() else panic("this isn't advice: {advice}")
-  load = screen.load_of(@puzzle.coins, left, right)
-  expect keys_to_load(load) == "{left} {right}" and left.size == right.size
+// The scale would accept this load after the first `done` weighings, and every result could be won.
+fn Match.check_keeps_win(self, load: [Place], done: Int) {
+  expect load.count(place => place is :left) == load.count(place => place is :right)
+  expect load.has(:left) and done < @puzzle.weighings
   for tilt in Tilt.all {
     survivors = @fitting(done).count(culprit => model.tilt_if(culprit, load) == tilt)
     expect is_winnable(survivors, @puzzle.weighings - done - 1)
   }
+}
+
+fn Match.check_advice(self, advice: Str, done: Int) {
+  ["Weighing", left, "against", right, "would", "have", "kept", "it."] =
+    advice.words().list() else panic("this isn't advice: {advice}")
+  load = screen.load_of(@puzzle.coins, left, right)
+  expect keys_to_load(load) == "{left} {right}"
+  @check_keeps_win(load, done)
 }
 
 fn Match.survivors_text(self, done: Int) -> Text {
@@ -366,4 +371,45 @@ test "the replay of any game is true" (
   var game = Match(puzzle, window, seed), rng = random.new(seed)
   game.play(manners, edit rng)
   game.check_replay(game.guess(edit rng))
+}
+
+// Asks for two hints, with a mark that's wrong.
+fn Match.check_hints(edit self) {
+  done = @record.size
+  (culprits, statuses) = (@fitting(done).size, @statuses(done))
+  first = @player.sees("?{if statuses[0] is :genuine { "+" } else { "=" }}a?")
+  expect first.row("marks").cells
+    == statuses.map(status => if status is :genuine { "=" } else { survivor_sign(status) })
+  if culprits == 1 {
+    expect first.message()
+      == "Your marks now show the only explanation. Press that coin's letter to ACCUSE it."
+    expect @player.says("b") == "Is coin b heavy (+) or light (-)?"
+  } else if is_winnable(culprits, @puzzle.weighings - done) {
+    expect first.message()
+      == "Your marks now match the record, and you can still win. Press ? again to see how."
+    second = @player.sees("?")
+    expect second.message() == "This weighing keeps your sure win. Press Enter to try it."
+    @check_keeps_win(second.balance().load, done)
+  } else {
+    expect first.message()
+      == "Your marks now match the record. Too many suspects are left for you to win."
+    expect @player.says("?") == first.message()
+  }
+}
+
+test "hints are true at each step of a sound game" {
+  var game = Match(each(Puzzle.purse, Puzzle.dozen), :usual, each(0..3)), rng = random.new(0)
+  game.play(List.filled(each(0..=3), Manner.sound), edit rng)
+  game.check_hints()
+}
+
+test "hints are true in any game" (
+  puzzle: Puzzle,
+  window: Window,
+  manners: List<Manner>,
+  seed: u32,
+) {
+  var game = Match(puzzle, window, seed), rng = random.new(seed)
+  game.play(manners, edit rng)
+  game.check_hints()
 }

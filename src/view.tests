@@ -221,3 +221,30 @@ test "each tie in a game is broken afresh" {
 
   expect outcomes.size == 6
 }
+
+test "the prompt says what a letter will do, and the letter does it" {
+  (keys, prompt, effect) = each(
+    (" {left_arrow}", "load the LEFT pan", "no. 1 · L ·"),
+    (right_arrow, "load the RIGHT pan", "no. 1 · R ·"),
+    ("a c{backspace}", "load the RIGHT pan", "no. 1 L R ·"),
+    ("+", "mark coins as MAYBE HEAVY", "marks ± + ±"),
+    ("-", "mark coins as MAYBE LIGHT", "marks ± - ±"),
+    ("=", "mark coins as GENUINE", "marks ± = ±"),
+    ("!", "Which coin do you ACCUSE?", "Is coin b heavy (+) or light (-)?"),
+    ("!c+{backspace}", "Is coin c heavy (+) or light (-)?", "Is coin b heavy (+) or light (-)?"),
+  )
+  var player = Player()
+  expect player.says(keys).contains(prompt)
+  expect player.press("b").contains(effect)
+}
+
+test "a hint's promise goes as soon as the pans change" {
+  var player = Player()
+  expect player.says("?").contains("keeps your sure win")
+  expect player.says(each("a", "l", backspace)).starts_with("Type letters to load")
+}
+
+test "a weighing beyond the allowance is refused" {
+  var player = Player(:pocket)
+  expect player.says("{solving_three}=\r") == "You have no weighings left."
+}
