@@ -27,3 +27,15 @@ test "the beam starts level, and never swings past its stops" {
   expect lean(tilt, 0) == 0.0
   for frames_done in 0..=swing_frames { expect lean(tilt, frames_done).abs() <= 1.0 }
 }
+
+test "the beam slopes down to the pan that sank" {
+  tilt = each(Tilt.all)
+  size = each((60, min_rows), (80, 13), (200, 50))
+  rows = picture(size, [], tilt).lines().map(line => line.char_list())
+  shape = Shape.fitting(size.0, size.1)
+  [left, right] = [shape.middle - shape.arm, shape.middle + shape.arm].map(column => {
+    rows.find_where(row => row.get(column) is some('▀' | '▄')) else panic("no beam")
+  }) else panic("two ends")
+
+  expect (left > right) == (tilt is :left_down) and (left < right) == (tilt is :right_down)
+}

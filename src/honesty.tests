@@ -75,6 +75,7 @@ fn Match.check_record(self, screen: Screen, first_empty: Int) {
     row = screen.row("no. {index + 1}")
     has_room = row.cells.any(cell => cell.char_count() > 1)
     expect row.note == noted(weighing.tilt)
+    expect screen.cell_styles("no. {index + 1}") == weighing.load.map(look.place_style)
     expect row.cells == weighing.load.map(place => {
       "{if has_room { pan_letter(place) } else { "" }}{arrow(place, weighing.tilt)}"
     })
@@ -199,15 +200,19 @@ fn Match.check_verdict(edit self, accused: Culprit) {
   var styles = @statuses(@record.size).map(status => look.coin_style(status))
   styles[shown.coin] = look.accused_coin
   expect screen.coin_styles() == styles
-  expect screen.balance() == @weighing_at(@record.size)
+  expect screen.style_of("You ") == if shown == accused { look.success } else { look.strong }
+  @check_balance(screen, @record.size)
   @check_record(screen, @record.size)
   @check_title(screen)
 }
 
-// What belongs on the balance after `done` weighings.
-fn Match.weighing_at(self, done: Int) -> Weighing {
-  if done > 0 { return @record[done - 1] }
-  Weighing { load: List.filled(@puzzle.coins, Place.aside), tilt: :level }
+// After the game, the balance shows weighing number `done`, with its coins colored by what was
+// known.
+fn Match.check_balance(self, screen: Screen, done: Int) {
+  empty = Weighing { load: List.filled(@puzzle.coins, Place.aside), tilt: :level }
+  expect screen.balance() == (@record[..done].last() else empty)
+  statuses = @statuses(done)
+  for coin, style in screen.piled_styles() { expect style == look.coin_style(statuses[coin]) }
 }
 
 test "every accusation in a game of three coins gets a true verdict" {
@@ -317,9 +322,10 @@ table survivor_sign(status: Status) -> Text {
 }
 
 fn Match.check_replay_step(self, screen: Screen, current: Int, accused: Culprit) {
-  expect screen.balance() == @weighing_at(current)
+  @check_balance(screen, current)
   expect screen.coin_styles() == @statuses(current).map(status => look.coin_style(status))
   @check_commentary(screen.message(), current, accused)
+  expect (screen.style_of(screen.message()[..10]) == look.alarm) == (@blame(accused)?.0 == current)
   for done in 0..=@record.size {
     label = if done == 0 { "start" } else { "no. {done}" }
     var note = "{@fitting(done).size} left"

@@ -87,6 +87,32 @@ pub fn Screen.coin_styles(self) -> List<Style> {
   @coin_columns().map(column => @style_at(column, heading))
 }
 
+// The style of what's under each coin's letter in this row.
+pub fn Screen.cell_styles(self, label: Str) -> List<Style> {
+  row = @find_row(label) else panic("there's no row {label}")
+  @coin_columns().map(column => @style_at(column, row))
+}
+
+// The style in which this text starts, where it first appears below the title.
+pub fn Screen.style_of(self, text: Str) -> Style {
+  row = 1 + (@lines[1..].find_where(line => line.contains(text)) else panic("{text} isn't shown"))
+  @style_at(@lines[row].cut_text(text).0.char_count(), row)
+}
+
+// The style of each coin that's on the balance.
+pub fn Screen.piled_styles(self) -> Map<Size, Style> {
+  var styles = Map<Size, Style>()
+  for row in 1..@heading() {
+    // A pan's label is blanked out, since its letters aren't coins.
+    line = @lines[row].replace("left", "    ").replace("right", "     ")
+    for column, char in line.char_list() {
+      if alphabet.find_bytes("{char}") is some(coin) { styles[coin] = @style_at(column, row) }
+    }
+  }
+
+  styles
+}
+
 // Whether this row's label is picked out.
 pub fn Screen.is_current(self, label: Str) -> Bool {
   row = @find_row(label) else panic("there's no row {label}")

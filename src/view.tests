@@ -248,3 +248,26 @@ test "a weighing beyond the allowance is refused" {
   var player = Player(:pocket)
   expect player.says("{solving_three}=\r") == "You have no weighings left."
 }
+
+test "during play, a coin has the color of its mark, and not of what the record shows" {
+  var player = Player(:purse)
+  marked = [Status.maybe_heavy, :maybe_light, :genuine, :heavy_or_light, :heavy_or_light].map(
+    look.coin_style
+  )
+  weighed = player.sees("+a-b=c ab cd\r")
+  expect weighed.coin_styles() == marked and weighed.piled_styles().size == 4
+  loading = player.sees("a ec")
+  for screen in [weighed, loading] {
+    for coin, style in screen.piled_styles() { expect style == marked[coin] }
+  }
+
+  // In the record, a coin that's waiting on a pan takes the pan's color.
+  (left, right) = (loading.style_of("left"), loading.style_of("right"))
+  expect left != right and loading.coin_styles() == [left, marked[1], right, marked[3], right]
+  expect player.sees("!d").coin_styles()[3] == look.accused_coin
+}
+
+test "no two marks share a color, and a heavy coin's is the warm one" {
+  colors = Status.all.map(status => look.coin_style(status).background)
+  expect colors == [:numbered(220), :numbered(209), :numbered(117), :numbered(239)]
+}
