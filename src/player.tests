@@ -10,6 +10,7 @@ import ./view
 pub const backspace = "\x7f"
 pub const escape = "\x1b"
 pub const up_arrow = "\x1b[A"
+pub const down_arrow = "\x1b[B"
 pub const left_arrow = "\x1b[D"
 pub const right_arrow = "\x1b[C"
 

@@ -1,7 +1,7 @@
 import ./balance { Tilt }
 import ./game { Puzzle }
 import ./model
-import ./player { Player, backspace, escape, left_arrow, right_arrow, up_arrow }
+import ./player { Player, backspace, down_arrow, escape, left_arrow, right_arrow, up_arrow }
 
 fn screen_after(keys: Str) -> Text {
   var player = Player()
@@ -270,4 +270,63 @@ test "during play, a coin has the color of its mark, and not of what the record 
 test "no two marks share a color, and a heavy coin's is the warm one" {
   colors = Status.all.map(status => look.coin_style(status).background)
   expect colors == [:numbered(220), :numbered(209), :numbered(117), :numbered(239)]
+}
+
+test "the menu lists each puzzle as it's played, with its own award" {
+  var player = Player(:pocket)
+  _ = player.press(solving_three)
+  menu_text = player.press("{player.deduction()}{escape}{down_arrow}")
+  expect menu_text.contains(
+    [
+      "1 Pocket change 3 coins, 2 weighings ★ won",
+      "2 The purse 5 coins, 3 weighings",
+      "3 The till 9 coins, 3 weighings",
+      "4 The classic dozen 12 coins, 3 weighings",
+      "5 The strongbox 18 coins, 4 weighings",
+      "6 The treasury 26 coins, 4 weighings",
+      "7 The royal mint 39 coins, 4 weighings\n",
+    ].join("\n")
+  )
+}
+
+test "the menu opens on the current puzzle, and Enter starts the one that's picked out" {
+  (keys, title) =
+    each(("", "The classic dozen"), (down_arrow, "The strongbox"), (up_arrow, "The till"))
+  var player = Player()
+  screen = player.sees(escape + keys)
+  for puzzle in Puzzle.all {
+    expect screen.style_of(puzzle.title).reverse == (puzzle.title == title)
+  }
+
+  expect player.sees("\r").title().starts_with(title)
+}
+
+test "after a game, n wraps around to the first puzzle and q quits" {
+  var player = Player(:mint)
+  ending = "!a+\r{each("", "\r")}"
+  expect player.press("{ending}n").contains("3 coins")
+  _ = player.press("{ending}q")
+  expect player.session.has_quit()
+}
+
+test "up and down step through the replay too, and the beam swings again" {
+  var player = Player()
+  first = player.says("a b\r!a+\r\r")
+  _ = player.press(down_arrow)
+  expect player.state.is_swinging() and player.says("") != first
+  expect player.says(up_arrow) == first
+}
+
+test "each screen names its keys" {
+  play = "a-l coin Space switch pan Backspace undo Enter"
+  tools = "+ - = mark ! accuse ? hint Esc menu"
+  after_game = "r retry n next puzzle Esc menu q quit"
+  (keys, help) = each(
+    ("", "{play} weigh\n{tools}"),
+    ("!", "{play} confirm\n{tools}"),
+    ("!a+\r", "Enter watch the replay\n{after_game}"),
+    ("!a+\r\r", "← back → forward Enter verdict\n{after_game}"),
+    (escape, "↑ ↓ choose Enter play Esc back to the scale q quit"),
+  )
+  expect screen_after(keys).trim().ends_with(help)
 }
