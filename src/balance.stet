@@ -76,6 +76,8 @@ pub proof fn explains_means_the_heavier_pan_sank(culprit: Culprit, record: [Weig
       == (tilt_for(weighing.load[culprit.coin], culprit.fault) == weighing.tilt)
   } by {
     only_the_false_coin_is_off(weighing.load, :left, culprit)
+
+    // The pans differ by that coin alone.
     only_the_false_coin_is_off(weighing.load, :right, culprit)
   }
 }

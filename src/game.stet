@@ -171,6 +171,7 @@ pub proof fn starts_well(puzzle: Puzzle) {
   claim not can_force_win(statuses, puzzle.weighings - 1)
   claim Culprit { coin: 0, fault: :heavy }.explains([])
 
+  // The allowance is within the limit, and one weighing fewer isn't.
   strategy.opening_limit(statuses, puzzle.weighings)
   strategy.opening_limit(statuses, puzzle.weighings - 1)
 }

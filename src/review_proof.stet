@@ -7,7 +7,7 @@ proof fn is_reachable_after(game: Game, done: Int) {
   claim is_reachable(position(game, done))
 
   if done == 0 {
-    starts_well(game.puzzle)
+    starts_well(game.puzzle)  // The opening is the base case.
   } else {
     is_reachable_after(game, done - 1)
     weighing = game.record[done - 1]

@@ -177,6 +177,5 @@ pub proof fn best_load_keeps_a_sure_win(statuses: [Status], weighings: Int) {
   prove every tilt: Tilt { can_force_win(narrowed(statuses, load, tilt), weighings - 1) } by {
     stays_reachable(statuses, load, tilt)
     best_load_stays_within_limit(statuses, load, tilt, weighings)
-    limit_is_exact(narrowed(statuses, load, tilt), weighings - 1)
   }
 }

@@ -293,7 +293,6 @@ pub proof fn opening_limit(statuses: [Status], weighings: Int) {
   claim is_reachable(statuses)
   claim can_force_win(statuses, weighings) == (2 * statuses.size + 3 <= 3.power(weighings))
 
-  count_by_status(statuses)
   limit_is_exact(statuses, weighings)
 }
 

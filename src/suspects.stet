@@ -103,15 +103,4 @@ pub proof fn only_explanation(coins: CoinCount, record: [Weighing], culprit: Cul
   }
 
   claim explanations(surviving(coins, record)) <= 1
-
-  statuses = surviving(coins, record)
-  prove every coin in 0..coins { statuses[coin].fault_count() <= Int(coin == culprit.coin) }
-  at_most_one(statuses, culprit.coin)
-}
-
-proof fn at_most_one(suspects: [Status], only: Int) {
-  require every coin, status in suspects { status.fault_count() <= Int(coin == only) }
-  claim explanations(suspects) <= Int(0 <= only < suspects.size)
-
-  if suspects.size > 0 { at_most_one(suspects[..suspects.size - 1], only) }
 }
