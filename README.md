@@ -26,12 +26,24 @@ In the record, ▼ is a coin whose pan sank, ▲ one whose pan rose, and = one w
 ## What's proved
 A *sure win* is defined by the game itself: only one explanation is left, or some weighing leads to a sure win whichever way the scale tips. For every puzzle and every way of playing it:
 
-- Some false coin always explains every result so far.
-- If any result of your weighing would spoil your sure win, you get a result that does.
+- Some false coin always explains every result so far. That means that with this coin a gram heavy or light, the pan with more grams sank each time.
+- Every result leaves as many explanations as any other would. If any result of your weighing would spoil your sure win, you get a result that does.
 - You win exactly when what you name is the only explanation left. Otherwise the answer is a different explanation that fits the whole record, with another coin whenever one fits.
-- Every puzzle starts as a sure win. You can make any weighing with even, loaded pans until the allowance is used up, and none after that.
-- The suspects listed for a record are exactly those that explain it. The weighing that's blamed for a loss had a sure win before it and none after it, and the accusation is blamed only if the win was still sure.
-- While there's a sure win, the weighing that the program works out for hints and the replay keeps it.
+- Every puzzle starts as a sure win, and wouldn't with one weighing fewer. You can make any weighing with even, loaded pans until the allowance is used up, and none after that. A refusal costs nothing, and its reason is one that applies.
+- Within a game, no result or verdict is taken back, and nor is the fact that you used a hint.
+- Confirming weighs just the coins that are on the pans, or makes just the accusation that's ready.
+- The suspects worked out for each step of the replay are exactly those that explain the record up to it. The win was sure at every step before the weighing that's blamed for a loss, and at none after it. The accusation is blamed only if the win was still sure: as a guess if several explanations were left, and as a wrong name if one was.
+- The weighing that the replay works out in place of a slip would have been accepted at that step, and would have kept the win whatever its result.
+- A hint sets the marks to what the record shows. It finds one explanation left, the win sure or the win gone only when that's so, and a weighing that it loads keeps the win.
+
+The proofs stop at the program's state: none is about which key does what, or about what's drawn or said. They cover calls that return, and don't rule out a panic.
 
 ## What's only tested
-The proofs rest on a six-case table of which way the pans tip, which is tested against weights in grams. The keys, the marks, the drawing and the wording are only tested, and so is their use of the proved rules. The rules are also compared with a search of every weighing for up to five coins, and a script plays the largest puzzle on a real terminal.
+- **The screen.** src/honesty.tests plays chosen and generated games by their keys, in three sizes of window, and reads the screen as a player would. It checks the balance, the record, the opponent's words, the hints, the verdict and every step of the replay against each other, and against a slow model that weighs in grams. Advice is read back from the screen and tried on that model.
+- **Ties.** They're seen to go different ways within a game, between games and between runs. One of the three results is drawn, and the opponent is proved to give it if it's among the hardest. Otherwise it gives the first of those, so a tie between two results goes one way twice as often as the other.
+- **The keys, the marks, the colors, the menu and its awards** have example tests.
+
+The rules are also compared with a search of every weighing for up to five coins, and a script plays the largest puzzle on a real terminal.
+
+## What's checked at run time
+Indexes, arithmetic and each `require` are checked as the program runs, unless the compiler has shown them safe. So an accusation after the verdict, a replay before it, or a coin that isn't in the puzzle would panic, which undoes that key. Tests press generated keys to look for such a panic.
