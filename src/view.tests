@@ -22,6 +22,11 @@ test "Backspace takes back the latest coin, and returns to its pan" {
     .contains("no. 1 · L · L · · · · · · · · 2 against 0")
 }
 
+test "Backspace undoes a mark, or a coin's leaving its pan, and moves no other coin" {
+  (before, slip) = each(("abcd efgh+", "a"), ("ab", "a"), ("a ", "a"))
+  expect screen_after("{before}{slip}{backspace}") == screen_after(before)
+}
+
 test "a weighing joins the record and empties the pans" {
   screen = screen_after("ab cd\r")
   expect screen.contains("no. 1 L= L= R= R= · · · · · · · · level")
