@@ -2,6 +2,7 @@ import ./balance { Tilt }
 import ./game { Puzzle }
 import ./model
 import ./player { Player, backspace, down_arrow, escape, left_arrow, right_arrow, up_arrow }
+import ./screen { letter }
 
 fn screen_after(keys: Str) -> Text {
   var player = Player()
@@ -25,6 +26,34 @@ test "Backspace takes back the latest coin, and returns to its pan" {
 test "Backspace undoes a mark, or a coin's leaving its pan, and moves no other coin" {
   (before, slip) = each(("abcd efgh+", "a"), ("ab", "a"), ("a ", "a"))
   expect screen_after("{before}{slip}{backspace}") == screen_after(before)
+}
+
+table Mode | key: Str {
+  left     | "\x1b[D"
+  right    | "\x1b[C"
+  heavy    | "+"
+  light    | "-"
+  genuine  | "="
+}
+
+// A coin's letter, or else a hint. There are few coins, so that the same one often comes up again.
+data Move { mode: Mode, coin: Coin? }
+type Coin = Int where 0 <= it < 5
+
+test "Backspace retraces any letters and hints, as far back as the last weighing" (
+  weighed: Bool,
+  moves: List<Move>,
+) {
+  var player = Player(:purse), screens = List<Text>()
+  if weighed { _ = player.press("+a ??\r") }
+  for move in moves.first_items(12) {
+    screens.push(player.press(move.mode.key))
+    _ = player.press(if move.coin is some(coin) { letter(coin) } else { "?" })
+  }
+
+  for screen in reverse screens { expect player.press(backspace) == screen }
+  earliest = player.press("")
+  expect player.press(backspace) == earliest
 }
 
 test "a weighing joins the record and empties the pans" {
