@@ -16,7 +16,7 @@
 - Each puzzle allows the fewest weighings that make a win certain. All seven are open from the start.
 - A weighing with uneven or empty pans is refused, and costs nothing.
 - There's one accusation in a game, and it can be made at any time. After the last weighing, the game asks for it.
-- Marks are the player's own notes, and have no say in the verdict. A hint overwrites them, and says so if the win is gone.
+- Marks are the player's own notes, and have no say in the verdict. A hint overwrites them, and says so if the win is gone. Backspace brings them back, but the hint still counts as used.
 - The menu shows ★ for a puzzle that was won unaided, and ☆ for one won only with hints. Nothing is saved between runs.
 - Starting a puzzle from the menu abandons the game in progress. Esc goes back to it instead.
 - The window has to be at least 60 by 22, or 77 by 22 for 39 coins. A smaller one says so, and the game waits.

@@ -14,7 +14,7 @@ Each coin is a letter. Press `4` for the classic dozen, type `abcd efgh` and pre
 |-|-|
 | a letter | Puts that coin on the current pan, or takes it off. After `z` come the capitals |
 | Space, ←, → | Changes pan |
-| Backspace | Takes back the latest coin, or the latest part of an accusation |
+| Backspace | Undoes the latest letter or hint since the last weighing, or the latest part of an accusation |
 | Enter | Weighs |
 | `+`, `-` or `=`, then letters | Marks coins as maybe heavy, maybe light or genuine. Space goes back to the pans |
 | `!`, a letter, `+` or `-`, Enter | Accuses that coin of being heavy or light, which ends the game |

@@ -16,6 +16,9 @@ pub type Notice = weighed(Tilt) | refused(Refusal) | hinted(Hint)
 
 pub type Hint = marks_set | pans_loaded | solved | hopeless
 
+// What Backspace brings back.
+data Setup { tool: Tool, load: List<Place>, marks: List<Status> }
+
 pub type Bench {
   pub readonly game: Game,
   pub readonly tool: Tool = :left_pan,
@@ -23,31 +26,26 @@ pub type Bench {
   // What the player believes of each coin, which may be wrong. The game never looks at it.
   pub readonly marks: List<Status>,
   pub readonly used_hint: Bool = false,
-  // The coins on the pans, in the order that they were put there.
-  loaded: List<(Size, Place)> = [],
+  pub readonly load: List<Place>,
+  // How things stood before each letter or hint since the last weighing.
+  past: List<Setup> = [],
 }
   // No key wins back a weighing or an accusation, or hides that a hint was used.
   claim every method {
     is_later(old @game, @game) and (@used_hint or not old @used_hint)
   }
 
+fn empty_pans(puzzle: Puzzle) -> List<Place> { List.filled(puzzle.coins, Place.aside) }
+
 pub fn Bench.new(puzzle: Puzzle) -> Bench {
-  Bench { game: Game.new(puzzle), marks: suspects.at_start(puzzle.coins) }
+  Bench { game: Game.new(puzzle), marks: suspects.at_start(puzzle.coins), load: empty_pans(puzzle) }
 }
 
-fn Bench.place_of(self, coin: Size) -> Place {
-  if @loaded.first_where(((other, _)) => other == coin) is some((_, place)) {
-    place
-  } else {
-    :aside
-  }
-}
+pub fn Bench.is_loading(self) -> Bool { @load.any(place => place is not :aside) }
 
-pub fn Bench.load(self) -> List<Place> {
-  List.filled_by(@game.puzzle.coins, coin => @place_of(coin))
+fn Bench.remember(edit self) {
+  @past.push(Setup { tool: @tool, load: @load, marks: @marks })
 }
-
-pub fn Bench.is_loading(self) -> Bool { not @loaded.is_empty() }
 
 // When the weighings are used up, asking for a pan leads to the accusation instead.
 pub fn Bench.choose(edit self, tool: Tool) {
@@ -63,6 +61,7 @@ pub fn Bench.switch_pan(edit self) {
 pub fn Bench.touch(edit self, coin: Size) {
   require coin < @game.puzzle.coins
 
+  if @tool is not :accusing(_) { @remember() }
   @notice = none
   match @tool {
     :left_pan => @toggle_on_pan(coin, :left)
@@ -73,23 +72,19 @@ pub fn Bench.touch(edit self, coin: Size) {
 }
 
 fn Bench.toggle_on_pan(edit self, coin: Size, pan: Place) {
-  was_there = @place_of(coin) == pan
-  @loaded.retain(((other, _)) => other != coin)
-  if not was_there { @loaded.push((coin, pan)) }
+  @load[coin] = if @load[coin] == pan { :aside } else { pan }
 }
 
-// Undoes the last piece of an accusation, or else takes the latest coin off its pan.
+// Undoes the last piece of an accusation, or else the latest letter or hint.
 pub fn Bench.take_back(edit self) {
-  if @tool is :accusing(accusation) {
-    return @choose(match accusation {
-      :ready(culprit) => :accusing(:coin(culprit.coin))
-      :coin(_) => :accusing(:nobody)
-      :nobody => :left_pan
-    })
-  }
-
-  if @loaded.pop() is some((_, pan)) {
-    @choose(if pan is :left { :left_pan } else { :right_pan })
+  match @tool {
+    :accusing(:ready(culprit)) => @choose(:accusing(:coin(culprit.coin)))
+    :accusing(:coin(_)) => @choose(:accusing(:nobody))
+    :accusing(:nobody) if @game.weighings_left() > 0 => @choose(:left_pan)
+    else => if @past.pop() is some(setup) {
+      (@load, @marks) = (setup.load, setup.marks)
+      @choose(setup.tool)
+    }
   }
 }
 
@@ -119,11 +114,12 @@ pub fn Bench.hint(edit self) {
     some(:hinted(:solved)) => left == 1
     some(:hinted(:hopeless)) => not is_sure
     some(:hinted(:marks_set)) => left > 1 and is_sure and old @marks != @marks
-    some(:hinted(:pans_loaded)) => keeps_sure_win(@game.statuses(), @load(), @game.weighings_left())
+    some(:hinted(:pans_loaded)) => keeps_sure_win(@game.statuses(), @load, @game.weighings_left())
     else => false
   }
 
   proof suspects.is_explained(@game.puzzle.coins, @game.record)
+  @remember()
   statuses = @game.statuses()
   var hint = Hint.hopeless
   if suspects.count(statuses) == 1 {
@@ -134,24 +130,11 @@ pub fn Bench.hint(edit self) {
 
   if hint is :pans_loaded {
     proof strategy.best_load_keeps_a_sure_win(statuses, @game.weighings_left())
-    @set_load(strategy.best_load(statuses))
+    @load = strategy.best_load(statuses)
   }
 
   @choose(if hint is :solved { :accusing(:nobody) } else { :left_pan })
   (@marks, @used_hint, @notice) = (statuses, true, :hinted(hint))
-}
-
-fn Bench.set_load(edit self, load: [Place]) {
-  require load.size == @game.puzzle.coins
-  claim @load() == load
-
-  @loaded.clear()
-  for coin, place in load {
-    invariant every (other, pan) in @loaded { other < coin and load[other] == pan }
-    invariant every other in 0..coin { load[other] is :aside or @loaded.has((other, load[other])) }
-
-    if place is not :aside { @loaded.push((coin, place)) }
-  }
 }
 
 // Makes the accusation if it's complete, or weighs if none is under way. `favorite` breaks ties
@@ -176,9 +159,9 @@ pub fn Bench.confirm(edit self, favorite: Tilt) {
 spec fn has_weighed(before: Bench, bench: Bench) -> Bool {
   bench.game.verdict == before.game.verdict and match bench.notice {
     some(:weighed(tilt)) =>
-      bench.game.record == before.game.record + [Weighing { load: before.load(), tilt }]
+      bench.game.record == before.game.record + [Weighing { load: before.load, tilt }]
     some(:refused(reason)) =>
-      bench.game == before.game and before.game.refusal(before.load()) == reason
+      bench.game == before.game and before.game.refusal(before.load) == reason
     else => false
   }
 }
@@ -186,12 +169,12 @@ spec fn has_weighed(before: Bench, bench: Bench) -> Bool {
 fn Bench.weigh(edit self, favorite: Tilt) {
   claim has_weighed(old self, self)
 
-  @game.weigh(@load(), favorite) catch reason {
+  @game.weigh(@load, favorite) catch reason {
     @notice = :refused(reason)
     return
   }
 
-  @loaded.clear()
+  (@load, @past) = (empty_pans(@game.puzzle), [])
   @choose(:left_pan)
   @notice = :weighed(@game.record[@game.record.size - 1].tilt)
 }

@@ -126,7 +126,7 @@ pub fn min_columns(game: Game) -> Int {
 pub fn height(game: Game) -> Size { game.puzzle.weighings + 2 }
 
 pub fn draw_play(edit frame: Frame, bench: Bench) {
-  (game, load) = (bench.game, bench.load())
+  (game, load) = (bench.game, bench.load)
   grid = Grid.fitting(frame.columns, game.puzzle.coins)
   put_coins(edit frame, grid, load, bench.marks, bench.accused_coin())
   put_record(edit frame, grid, game)

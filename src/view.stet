@@ -48,7 +48,7 @@ fn play_screen(edit state: App) {
   bench = state.bench
   if bench.is_loading() {
     // The beam is held level until the player asks to weigh.
-    scale(Weighing { load: bench.load(), tilt: :level }, bench.marks, drawing.swing_frames)
+    scale(Weighing { load: bench.load, tilt: :level }, bench.marks, drawing.swing_frames)
   } else {
     scale(bench.game.record.last(), bench.marks, state.frames_done)
   }

@@ -28,6 +28,13 @@ test "Backspace undoes a mark, or a coin's leaving its pan, and moves no other c
   expect screen_after("{before}{slip}{backspace}") == screen_after(before)
 }
 
+test "Backspace undoes a hint after the last weighing, when the game is asking for a name" {
+  var player = Player(:pocket)
+  before = player.press("{solving_three}=abc ")
+  expect player.press("?") != before
+  expect player.press(backspace) == before
+}
+
 table Mode | key: Str {
   left     | "\x1b[D"
   right    | "\x1b[C"
