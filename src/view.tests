@@ -63,6 +63,10 @@ test "Backspace retraces any letters and hints, as far back as the last weighing
   expect player.press(backspace) == earliest
 }
 
+test "Backspace works on a terminal that sends it as Ctrl-H" {
+  expect screen_after("ab\x08") == screen_after("a")
+}
+
 test "a weighing joins the record and empties the pans" {
   screen = screen_after("ab cd\r")
   expect screen.contains("no. 1 L= L= R= R= · · · · · · · · level")
