@@ -67,6 +67,19 @@ test "Backspace works on a terminal that sends it as Ctrl-H" {
   expect screen_after("ab\x08") == screen_after("a")
 }
 
+test "a key does the same on every screen, whichever way the terminal sends it" {
+  (usual, other) = each(
+    (backspace, "\x08"),
+    ("\r", "\x1bOM"),
+    (up_arrow, "\x1bOA"),
+    (down_arrow, "\x1bOB"),
+    (right_arrow, "\x1bOC"),
+    (left_arrow, "\x1bOD"),
+  )
+  before = each("a", "a b", "+a", "!a+", "a b\r!a+\r", "a b\r!a+\r\r", "a b\r!a+\r\r ", escape)
+  expect screen_after(before + other) == screen_after(before + usual)
+}
+
 test "a weighing joins the record and empties the pans" {
   screen = screen_after("ab cd\r")
   expect screen.contains("no. 1 L= L= R= R= · · · · · · · · level")
