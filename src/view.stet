@@ -153,7 +153,9 @@ fn play_keys(edit state: App) {
   if ui.is_pressed(:char(' ')) { state.bench.switch_pan() }
   if ui.is_pressed(:left) { state.bench.choose(:left_pan) }
   if ui.is_pressed(:right) { state.bench.choose(:right_pan) }
-  if ui.is_pressed(:backspace) { state.bench.take_back() }
+
+  // Some terminals send Backspace as Ctrl-H.
+  if ui.is_pressed(:backspace) or ui.is_pressed(:char('h'), mods: :ctrl) { state.bench.take_back() }
   if ui.is_pressed(:enter) { state.confirm() }
   if ui.is_pressed(:char('!')) { state.bench.choose(:accusing(:nobody)) }
   if ui.is_pressed(:char('+')) { state.bench.name_fault(:heavy) }
