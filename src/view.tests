@@ -268,6 +268,12 @@ test "a three-way tie goes each way about as often, game after game" {
   for tilt in Tilt.all { expect tilts.count(other => other == tilt) >= 10 }
 }
 
+test "a two-way tie goes each way about as often, game after game" {
+  var player = Player(:purse)
+  tilts = List.filled_by(240, _ => player.sees("{escape}2ab cd\r").balance().tilt)
+  for tilt in [Tilt.left_down, :right_down] { expect tilts.count(other => other == tilt) >= 100 }
+}
+
 test "each tie in a game is broken afresh" {
   // The first weighing is a three-way tie, and after any result the second is a two-way one.
   var outcomes = Set<List<Tilt>>()
