@@ -24,6 +24,17 @@ pub fn answer(statuses: [Status], load: [Place], favorite: Tilt) -> Tilt {
   if left == most { :left_down } else if right == most { :right_down } else { :level }
 }
 
+// How many of the equally likely draws give this result.
+spec fn chances(statuses: [Status], load: [Place], tilt: Tilt) -> Int {
+  Tilt.all.count(favorite => answer(statuses, load, favorite) == tilt)
+}
+
+pub proof fn ties_are_even(statuses: [Status], load: [Place], one: Tilt, other: Tilt) {
+  require load.size == statuses.size
+  require is_hardest(statuses, load, one), is_hardest(statuses, load, other)
+  claim chances(statuses, load, one) == chances(statuses, load, other)
+}
+
 // An explanation other than the accused, with another coin if there is one.
 pub fn rebuttal(statuses: [Status], accused: Culprit) -> Culprit? {
   require accused.coin < statuses.size
