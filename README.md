@@ -28,6 +28,7 @@ A *sure win* is defined by the game itself: only one explanation is left, or som
 
 - Some false coin always explains every result so far. That means that with this coin a gram heavy or light, the pan with more grams sank each time.
 - Every result leaves as many explanations as any other would. If any result of your weighing would spoil your sure win, you get a result that does.
+- The opponent breaks a tie by rolling a die, and each of the tied results has the same number of its faces. That the die is rolled fairly is only tested.
 - You win exactly when what you name is the only explanation left. Otherwise the answer is a different explanation that fits the whole record, with another coin whenever one fits.
 - Every puzzle starts as a sure win, and wouldn't with one weighing fewer. You can make any weighing with even, loaded pans until the allowance is used up, and none after that. A refusal costs nothing, and its reason is one that applies.
 - Within a game, no result or verdict is taken back, and nor is the fact that you used a hint.
@@ -40,7 +41,7 @@ The proofs stop at the program's state: none is about which key does what, or ab
 
 ## What's only tested
 - **The screen.** src/honesty.tests plays chosen and generated games by their keys, in three sizes of window, and reads the screen as a player would. It checks the balance, the record, the opponent's words, the hints, the verdict and every step of the replay against each other, and against a slow model that weighs in grams. Advice is read back from the screen and tried on that model.
-- **Ties.** They're seen to go different ways within a game, between games and between runs. One of the three results is drawn, and the opponent is proved to give it if it's among the hardest. Otherwise it gives the first of those, so a tie between two results goes one way twice as often as the other.
+- **The die.** Ties are seen to go different ways within a game, between games and between runs, and each way about as often.
 - **The keys, the marks, the colors, the menu and its awards** have example tests.
 
 The rules are also compared with a search of every weighing for up to five coins, and a script plays the largest puzzle on a real terminal.

@@ -1,9 +1,9 @@
 // Everything that lasts from one key to the next.
 import random
-import ./balance { Tilt }
 import ./bench { Bench }
 import ./drawing { swing_frames }
 import ./game { Puzzle }
+import ./opponent
 
 pub type Screen =
   | menu(Puzzle)  // the one that's selected
@@ -37,7 +37,7 @@ pub fn App.replay(edit self, done: Int) {
 
 pub fn App.confirm(edit self) {
   weighed = @bench.game.record.size
-  @bench.confirm(Tilt.all[@rng.below(Tilt.all.size)])
+  @bench.confirm(@rng.below(opponent.faces))
   if @bench.game.record.size > weighed { @frames_done = 0 }
   puzzle = @bench.game.puzzle
   if @bench.game.is_won() and @awards.get(puzzle) != :unaided {

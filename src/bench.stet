@@ -2,6 +2,7 @@
 // does.
 import ./balance { Culprit, Fault, Place, Tilt, Weighing }
 import ./game { Game, Puzzle, Refusal, is_later }
+import ./opponent { Roll }
 import ./strategy { can_force_win, keeps_sure_win }
 import ./suspects { Status, explanations }
 
@@ -137,9 +138,9 @@ pub fn Bench.hint(edit self) {
   (@marks, @used_hint, @notice) = (statuses, true, :hinted(hint))
 }
 
-// Makes the accusation if it's complete, or weighs if none is under way. `favorite` breaks ties
+// Makes the accusation if it's complete, or weighs if none is under way. `roll` breaks ties
 // among the opponent's best answers.
-pub fn Bench.confirm(edit self, favorite: Tilt) {
+pub fn Bench.confirm(edit self, roll: Roll) {
   claim match old @tool {
     :accusing(:ready(culprit)) =>
       @game.verdict?.accused == culprit and @game.record == old @game.record
@@ -150,7 +151,7 @@ pub fn Bench.confirm(edit self, favorite: Tilt) {
   match @tool {
     :accusing(:ready(culprit)) => @game.accuse(culprit)
     :accusing(_) => {}
-    else => @weigh(favorite)
+    else => @weigh(roll)
   }
 }
 
@@ -166,10 +167,10 @@ spec fn has_weighed(before: Bench, bench: Bench) -> Bool {
   }
 }
 
-fn Bench.weigh(edit self, favorite: Tilt) {
+fn Bench.weigh(edit self, roll: Roll) {
   claim has_weighed(old self, self)
 
-  @game.weigh(@load, favorite) catch reason {
+  @game.weigh(@load, roll) catch reason {
     @notice = :refused(reason)
     return
   }

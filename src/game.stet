@@ -1,6 +1,6 @@
 // One game, from the first weighing to the accusation.
 import ./balance { Culprit, Place, Tilt, Weighing, count_at }
-import ./opponent { is_hardest }
+import ./opponent { Roll, is_hardest }
 import ./strategy { WeighingCount, can_force_win, is_fair, is_reachable }
 import ./suspects { CoinCount, Status, narrowed }
 
@@ -105,8 +105,8 @@ pub fn Game.refusal(self, load: [Place]) -> Refusal? {
   if count_at(load, :left) == 0 { :empty_pans } else { none }
 }
 
-// `favorite` breaks ties among the opponent's best answers.
-pub fn Game.weigh(edit self, load: [Place], favorite: Tilt) {
+// `roll` breaks ties among the opponent's best answers.
+pub fn Game.weigh(edit self, load: [Place], roll: Roll) {
   require load.size == @puzzle.coins
   claim succeeds
     == (old @verdict is none
@@ -117,9 +117,8 @@ pub fn Game.weigh(edit self, load: [Place], favorite: Tilt) {
   claim if fails { @record == old @record }
   claim if (old self).refusal(load) is some(reason) { fails reason }
   claim if succeeds {
-    any tilt: Tilt {
-      @record == old @record + [Weighing { load: copy load, tilt }]
-    }
+    tilt = opponent.answer((old self).statuses(), load, roll)
+    @record == old @record + [Weighing { load: copy load, tilt }]
   }
 
   // If a sure win survives this result, it would have survived any other.
@@ -131,7 +130,7 @@ pub fn Game.weigh(edit self, load: [Place], favorite: Tilt) {
 
   if @refusal(load) is some(reason) { fail reason }
   statuses = @statuses()
-  tilt = opponent.answer(statuses, load, favorite)
+  tilt = opponent.answer(statuses, load, roll)
   spec before = @record
   @record.push(Weighing { load: copy load, tilt })
   proof {

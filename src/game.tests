@@ -8,10 +8,10 @@ test "each puzzle allows just enough weighings" {
   expect not strategy.has_sure_win(suspects.at_start(puzzle.coins), puzzle.weighings - 1)
 }
 
-test "the best loads beat the opponent" (favorites: [Tilt; 4]) {
+test "the best loads beat the opponent" (rolls: [Roll; 4]) {
   var game = Game.new(each(Puzzle.all))
   while suspects.count(game.statuses()) > 1 {
-    game.weigh(strategy.best_load(game.statuses()), favorites[game.record.size])
+    game.weigh(strategy.best_load(game.statuses()), rolls[game.record.size])
   }
 
   game.accuse(model.explanations(game.puzzle.coins, game.record)[0])
@@ -20,20 +20,20 @@ test "the best loads beat the opponent" (favorites: [Tilt; 4]) {
 
 test "a weighing that's refused costs nothing" {
   var game = Game.new(:pocket)
-  expect game.weigh([:aside, :aside, :aside], :level) fails :empty_pans
-  expect game.weigh([:left, :left, :right], :level) fails :uneven_pans
+  expect game.weigh([:aside, :aside, :aside], 0) fails :empty_pans
+  expect game.weigh([:left, :left, :right], 0) fails :uneven_pans
   expect game.weighings_left() == 2
 }
 
 test "there's no weighing after the last one, or after an accusation" {
   load = [Place.left, :right, :aside]
   var game = Game.new(:pocket)
-  for _ in 0..2 { game.weigh(load, :level) }
-  expect game.weigh(load, :level) fails :no_weighings_left
+  for _ in 0..2 { game.weigh(load, 0) }
+  expect game.weigh(load, 0) fails :no_weighings_left
 
   game = Game.new(:pocket)
   game.accuse(Culprit { coin: 0, fault: :heavy })
-  expect game.weigh(load, :level) fails :game_over
+  expect game.weigh(load, 0) fails :game_over
 }
 
 test "every accusation is judged as the model judges it" (seed: u32, puzzle: Puzzle) {
@@ -42,7 +42,7 @@ test "every accusation is judged as the model judges it" (seed: u32, puzzle: Puz
     pan = 1 + rng.below(puzzle.coins / 2)
     var load = List.filled_by(puzzle.coins, coin => Place.all[min(coin / pan, 2)])
     rng.shuffle(edit load)
-    game.weigh(load, Tilt.all[rng.below(3)])
+    game.weigh(load, rng.below(opponent.faces))
   }
 
   fitting = model.explanations(puzzle.coins, game.record)

@@ -2,6 +2,10 @@
 import ./balance { Culprit, Fault, Place, Tilt }
 import ./suspects { Status, explanations, narrowed }
 
+// A roll of a die, which breaks ties. Six faces can be shared evenly among two results or three.
+pub const faces = 6
+pub type Roll = Int where 0 <= it < faces
+
 // No other result of this load leaves more explanations.
 pub spec fn is_hardest(statuses: [Status], load: [Place], tilt: Tilt) -> Bool {
   every other: Tilt {
@@ -9,30 +13,58 @@ pub spec fn is_hardest(statuses: [Status], load: [Place], tilt: Tilt) -> Bool {
   }
 }
 
-// The result that leaves the most explanations, which is also the one that takes the most further
-// weighings to resolve. `favorite` only breaks ties.
-pub fn answer(statuses: [Status], load: [Place], favorite: Tilt) -> Tilt {
+// The results that leave the most explanations, which are also those that take the most further
+// weighings to resolve.
+fn hardest_results(statuses: [Status], load: [Place]) -> List<Tilt> {
   require load.size == statuses.size
-  claim is_hardest(statuses, load, result)
-  claim if is_hardest(statuses, load, favorite) { result == favorite }
+  claim 1 <= result.size <= 3
+  claim every tilt: Tilt {
+    result.count_of(tilt) == Int(is_hardest(statuses, load, tilt))
+  }
 
   left = suspects.count(suspects.after(statuses, load, :left_down))
   right = suspects.count(suspects.after(statuses, load, :right_down))
   level = suspects.count(suspects.after(statuses, load, :level))
   most = max(max(left, right), level)
-  if suspects.count(suspects.after(statuses, load, favorite)) == most { return favorite }
-  if left == most { :left_down } else if right == most { :right_down } else { :level }
+  prove is_hardest(statuses, load, :left_down) == (left == most)
+  prove is_hardest(statuses, load, :right_down) == (right == most)
+  prove is_hardest(statuses, load, :level) == (level == most)
+  var hardest = List<Tilt>()
+  if left == most { hardest.push(:left_down) }
+  if right == most { hardest.push(:right_down) }
+  if level == most { hardest.push(:level) }
+  hardest
 }
 
-// How many of the equally likely draws give this result.
+// One of the hardest results. `roll` only breaks ties.
+pub fn answer(statuses: [Status], load: [Place], roll: Roll) -> Tilt {
+  require load.size == statuses.size
+  claim is_hardest(statuses, load, result)
+
+  hardest = hardest_results(statuses, load)
+  hardest[roll % hardest.size]
+}
+
+// How many of the die's faces give this result.
 spec fn chances(statuses: [Status], load: [Place], tilt: Tilt) -> Int {
-  Tilt.all.count(favorite => answer(statuses, load, favorite) == tilt)
+  range_list(0, faces).count(roll => answer(statuses, load, roll) == tilt)
+}
+
+proof fn faces_are_shared(results: [Tilt], tilt: Tilt) {
+  require 1 <= results.size <= 3, results.count_of(tilt) == 1
+  claim range_list(0, faces).count(roll => results[roll % results.size] == tilt)
+      == faces / results.size by {
+    cases results.size
+  }
 }
 
 pub proof fn ties_are_even(statuses: [Status], load: [Place], one: Tilt, other: Tilt) {
   require load.size == statuses.size
   require is_hardest(statuses, load, one), is_hardest(statuses, load, other)
   claim chances(statuses, load, one) == chances(statuses, load, other)
+
+  faces_are_shared(hardest_results(statuses, load), one)
+  faces_are_shared(hardest_results(statuses, load), other)
 }
 
 // An explanation other than the accused, with another coin if there is one.

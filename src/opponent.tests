@@ -1,25 +1,25 @@
 import ./balance { Weighing }
 import ./model
 
-test "four against four of twelve is a three-way tie, so the favorite decides" {
-  favorite = each(Tilt.all)
+test "four against four of twelve is a three-way tie, so the roll decides" {
+  roll = each(0..faces)
   load = List.filled_by(12, coin => Place.all[coin / 4])
-  expect answer(suspects.at_start(12), load, favorite) == favorite
+  expect answer(suspects.at_start(12), load, roll) == Tilt.all[roll % 3]
 }
 
 test "a timid weighing comes out level, and a greedy one tips" {
-  favorite = each(Tilt.all)
-  expect answer(suspects.at_start(5), [:left, :right, :aside, :aside, :aside], favorite) == :level
-  expect answer(suspects.at_start(5), [:left, :right, :left, :right, :aside], favorite) != :level
+  roll = each(0..faces)
+  expect answer(suspects.at_start(5), [:left, :right, :aside, :aside, :aside], roll) == :level
+  expect answer(suspects.at_start(5), [:left, :right, :left, :right, :aside], roll) != :level
 }
 
 test "the answer spoils a sure win whenever a search finds a result that does" {
   coins = each(3..=5)
   weighings_left = each(0..=1)
-  favorite = each(Tilt.all)
+  roll = each(0..faces)
   loads = model.all_loads(coins)
   for first in loads {
-    record = [Weighing { load: first, tilt: answer(suspects.at_start(coins), first, favorite) }]
+    record = [Weighing { load: first, tilt: answer(suspects.at_start(coins), first, roll) }]
     culprits = model.explanations(coins, record)
     for load in loads {
       spoilers = Tilt.all.filter(tilt => {
@@ -27,7 +27,7 @@ test "the answer spoils a sure win whenever a search finds a result that does" {
         not model.can_win(left, loads, weighings_left)
       })
 
-      chosen = answer(suspects.surviving(coins, record), load, favorite)
+      chosen = answer(suspects.surviving(coins, record), load, roll)
       expect spoilers.is_empty() or spoilers.has(chosen)
     }
   }

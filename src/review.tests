@@ -1,19 +1,20 @@
 import random
-import ./balance { Culprit, Place, Tilt }
+import ./balance { Culprit, Place }
 import ./game { Puzzle }
 import ./model
+import ./opponent
 import ./strategy
 
 fn after_best_loads(puzzle: Puzzle, weighings: Int) -> Game {
   var game = Game.new(puzzle)
-  for _ in 0..weighings { game.weigh(strategy.best_load(game.statuses()), :left_down) }
+  for _ in 0..weighings { game.weigh(strategy.best_load(game.statuses()), 0) }
   game
 }
 
 test "a weighing that's too timid is the slip, wherever it comes" {
   good = each(0..3)
   var game = after_best_loads(:mint, good)
-  game.weigh(List.filled_by(39, coin => Place.all[min(coin, 2)]), :level)
+  game.weigh(List.filled_by(39, coin => Place.all[min(coin, 2)]), 0)
   game.accuse(Culprit { coin: 0, fault: :heavy })
   expect slip(game) == :weighing(good)
 }
@@ -37,7 +38,7 @@ test "the slip is the first weighing after which a search finds no win" (seed: u
   loads = model.all_loads(game.puzzle.coins)
   var first_loss: Size? = none
   for done in 0..game.puzzle.weighings {
-    game.weigh(loads[rng.below(loads.size)], Tilt.all[rng.below(3)])
+    game.weigh(loads[rng.below(loads.size)], rng.below(opponent.faces))
     culprits = model.explanations(game.puzzle.coins, game.record)
     if first_loss is none and not model.can_win(culprits, loads, game.weighings_left()) {
       first_loss = done
