@@ -42,7 +42,8 @@ The proofs stop at the program's state: none is about which key does what, or ab
 ## What's only tested
 - **The screen.** src/honesty.tests plays chosen and generated games by their keys, in three sizes of window, and reads the screen as a player would. It checks the balance, the record, the opponent's words, the hints, the verdict and every step of the replay against each other, and against a slow model that weighs in grams. Advice is read back from the screen and tried on that model.
 - **The die.** Ties are seen to go different ways within a game, between games and between runs, and each way about as often.
-- **The keys, the marks, the colors, the menu and its awards** have example tests.
+- **Backspace** is tried on generated runs of letters and hints, and has to bring back each earlier screen.
+- **The other keys, the marks, the colors, the menu and its awards** have example tests.
 
 The rules are also compared with a search of every weighing for up to five coins, and a script plays the largest puzzle on a real terminal.
 
