@@ -15,6 +15,8 @@ pub type Award = hinted | unaided
 pub type App {
   pub screen: Screen = :menu(:pocket),
   pub bench: Bench,
+  // The puzzle that was chosen, while the menu asks whether to abandon a game for it.
+  pub readonly pending: Puzzle? = none,
   // The best win at each puzzle since the program started.
   pub readonly awards: Map<Puzzle, Award> = Map(),
   // How much of the beam's latest swing has been shown.
@@ -24,9 +26,18 @@ pub type App {
 
 pub fn App.new(seed: Int) -> App { App { bench: Bench.new(:pocket), rng: random.new(seed) } }
 
-pub fn App.open_menu(edit self) { @screen = :menu(@bench.game.puzzle) }
+pub fn App.open_menu(edit self) { (@screen, @pending) = (:menu(@bench.game.puzzle), none) }
 
-pub fn App.start(edit self, puzzle: Puzzle) { (@screen, @bench) = (:game, Bench.new(puzzle)) }
+// If a game is under way, the puzzle has to wait for the player's answer.
+pub fn App.start(edit self, puzzle: Puzzle) {
+  if @bench.game.is_under_way() { @pending = puzzle } else { @replace_game(puzzle) }
+}
+
+pub fn App.keep_game(edit self) { @pending = none }
+
+pub fn App.replace_game(edit self, puzzle: Puzzle) {
+  (@screen, @bench, @pending) = (:game, Bench.new(puzzle), none)
+}
 
 // Shows the game as it stood after this many weighings, if it had that many.
 pub fn App.replay(edit self, done: Int) {

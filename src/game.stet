@@ -88,6 +88,9 @@ pub fn Game.weighings_left(self) -> WeighingCount {
 
 pub fn Game.statuses(self) -> List<Status> { suspects.surviving(@puzzle.coins, @record) }
 
+// Whether there's anything to lose by starting another game.
+pub fn Game.is_under_way(self) -> Bool { not @record.is_empty() and @verdict is none }
+
 pub fn Game.is_won(self) -> Bool { @verdict is some(verdict) and verdict.rebuttal is none }
 
 pub fn Game.refusal(self, load: [Place]) -> Refusal? {

@@ -26,6 +26,13 @@ test "Ctrl-C isn't a success" {
   expect main() == 130
 }
 
+test "Ctrl-C quits while the menu is asking about a game" {
+  run_as_written()
+  Stdin.after(1s, "4a b\r\x1b2")
+  Stdin.after(2s, "\x03")
+  expect main() == 130 and Stdout.out.contains("Abandon your game")
+}
+
 test "the terminal is put back after SIGTERM" {
   run_as_written()  // If the signal were lost, the program would rightly keep running.
   Signals.after(1s, :term)

@@ -28,9 +28,27 @@ pub fn show(edit state: App, selected: Puzzle) {
 
   ui.label("")
   for puzzle in Puzzle.all {
-    puzzle_row(puzzle, puzzle == selected, state.awards.get(puzzle))
+    puzzle_row(puzzle, puzzle == (state.pending else selected), state.awards.get(puzzle))
   }
 
+  match state.pending {
+    some(chosen) => ask_to_abandon(edit state, chosen)
+    none => offer_puzzles(edit state, selected)
+  }
+}
+
+fn ask_to_abandon(edit state: App, chosen: Puzzle) {
+  ui.label(
+    "Abandon your game of {state.bench.game.puzzle.title}?",
+    style: look.alarm,
+    align: :center,
+  )
+  look.key_row([("y", "start {chosen.title}"), ("n Esc", "keep my game")])
+  if ui.is_pressed(:char('y')) { state.replace_game(chosen) }
+  if ui.is_pressed(:char('n')) or ui.is_pressed(:escape) { state.keep_game() }
+}
+
+fn offer_puzzles(edit state: App, selected: Puzzle) {
   ui.label("")
   look.key_row([("↑ ↓", "choose"), ("Enter", "play"), ("Esc", "back to the scale"), ("q", "quit")])
 

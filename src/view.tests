@@ -264,13 +264,13 @@ test "the largest puzzle goes on into capital letters" {
 
 test "a three-way tie goes each way about as often, game after game" {
   var player = Player(seed: each(1..=3))
-  tilts = List.filled_by(60, _ => player.sees("{escape}4abcd efgh\r").balance().tilt)
+  tilts = List.filled_by(60, _ => player.sees("{escape}4yabcd efgh\r").balance().tilt)
   for tilt in Tilt.all { expect tilts.count(other => other == tilt) >= 10 }
 }
 
 test "a two-way tie goes each way about as often, game after game" {
   var player = Player(:purse)
-  tilts = List.filled_by(240, _ => player.sees("{escape}2ab cd\r").balance().tilt)
+  tilts = List.filled_by(240, _ => player.sees("{escape}2yab cd\r").balance().tilt)
   for tilt in [Tilt.left_down, :right_down] { expect tilts.count(other => other == tilt) >= 100 }
 }
 

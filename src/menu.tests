@@ -1,0 +1,98 @@
+import ./player { Player, backspace, down_arrow, escape, left_arrow, right_arrow, up_arrow }
+
+const question = "Abandon your game of The classic dozen?"
+
+test "the menu asks before it abandons a game, and n brings the game back" {
+  var player = Player.at_menu(each((60, 22), (80, 24)))
+  _ = player.sees("4abcd efgh\r+ab")
+  before = player.press("")
+  asking = player.press("{escape}\r")
+  expect asking.contains(question)
+  for key in ["\r", "q", "2"] { expect player.press(key) == asking }
+  expect not player.session.has_quit()
+  expect player.press("n{escape}") == before
+  expect before.contains("marks + + ±") and before.contains("2 weighings left")
+}
+
+test "y starts the puzzle that was chosen" {
+  var player = Player.at_menu()
+  asking = player.press("4abcd efgh\r{escape}{each("2", "{up_arrow}{up_arrow}\r")}")
+  expect asking.contains("{question}\ny start The purse n Esc keep my game")
+  expect player.sees("").style_of("The purse").reverse
+  expect player.sees("y").title() == "The purse: 5 coins 3 weighings left ●●●"
+  expect not player.press(escape).contains("Abandon")
+}
+
+test "n or Esc leaves the menu as it was" {
+  var player = Player()
+  before = player.press("abcd efgh\r{escape}{down_arrow}")
+  expect player.press(each("2", "\r")).contains(question)
+  expect player.press(each("n", escape)) == before
+  expect player.sees("").style_of("The strongbox").reverse
+}
+
+test "no other key does anything while the question is asked" {
+  var player = Player()
+  asking = player.press("abcd efgh\r{escape}2")
+  var keys: List<Text> = ["\r", "\t", backspace, up_arrow, down_arrow, left_arrow, right_arrow]
+  for byte in u8(' ')..=u8('~') {
+    if byte is not 'y' | 'n' { keys.push("{Char(byte)}") }
+  }
+
+  for key in keys {
+    expect player.press(key) == asking and not player.session.has_quit()
+  }
+
+  _ = player.press("n")
+  expect player.sees("").style_of("The classic dozen").reverse
+}
+
+test "nothing is asked before the first weighing, or after the verdict" {
+  var player = Player.at_menu()
+  played = each("ab cd", "ab c\r", "abcd efgh\r!a+\r")
+  expect player.press("4{played}{escape}2").starts_with("The purse: 5 coins")
+}
+
+test "a game that has used all its weighings is still under way" {
+  var player = Player(:pocket)
+  expect player.press("a b\ra c\r{escape}1").contains("Abandon your game of Pocket change?")
+}
+
+test "q in the menu quits at once, even with a game under way" {
+  var player = Player()
+  _ = player.press("abcd efgh\r{escape}q")
+  expect player.session.has_quit()
+}
+
+test "a question that a small window hides can't be answered y, and Esc drops it" {
+  var player = Player()
+  before = player.press("abcd efgh\r{escape}")
+  _ = player.press("2")
+  player.session.resize((40, 10))
+  _ = player.press("y{escape}")
+  player.session.resize((80, 24))
+  expect player.press("") == before and player.state.bench.game.is_under_way()
+}
+
+table Key | sent: Str {
+  enter   | "\r"
+  digit   | "2"
+  same    | "4"
+  down    | "\x1b[B"
+  esc     | "\x1b"
+  yes     | "y"
+  no      | "n"
+}
+
+test "only y, in answer to the question, loses a game that's under way" (keys: List<Key>) {
+  var player = Player()
+  var shown = player.press("abcd efgh\r+ab{escape}")
+  bench = copy player.state.bench
+  for key in keys.first_items(30) {
+    is_agreed = key is :yes and shown.contains(question)
+    shown = player.press(key.sent)
+    expect (player.state.bench != bench) == is_agreed
+    if is_agreed { return }
+    if player.state.screen is :game { shown = player.press(escape) }
+  }
+}
