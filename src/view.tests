@@ -1,7 +1,9 @@
 import ./balance { Tilt }
 import ./game { Puzzle }
 import ./model
-import ./player { Player, backspace, down_arrow, escape, left_arrow, right_arrow, up_arrow }
+import ./player {
+  Player, backspace, down_arrow, escape, keys_to_load, left_arrow, right_arrow, up_arrow,
+}
 import ./screen { letter }
 
 fn screen_after(keys: Str) -> Text {
@@ -89,6 +91,28 @@ test "a weighing joins the record and empties the pans" {
 test "uneven or empty pans are refused, and cost nothing" {
   (keys, reason) = each(("ab c\r", "same number"), ("\r", "empty"))
   expect screen_after(keys).contains(reason) and screen_after(keys).contains("3 weighings left")
+}
+
+test "a refused weighing ends the marking, and keeps the marks" {
+  var player = Player()
+  screen = player.press("+ab\ra")
+  expect screen.contains("no. 1 L · ·") and screen.contains("marks + + ±")
+  expect screen.contains("3 weighings left")
+}
+
+test "a refusal of uneven pans says what letters now do, and keeps the pans" {
+  var player = Player()
+  said = player.says("ab c+d\r")
+  expect said.contains("uneven") and said.contains("letters to load the LEFT pan")
+  screen = player.sees(" e\r")
+  expect keys_to_load(screen.balance().load) == "ab ce"
+  expect screen.row("marks").cells[3] == "+"
+}
+
+test "a refusal leaves the right pan chosen" {
+  var player = Player()
+  expect player.says("ab c\r").contains("letters to load the RIGHT pan")
+  expect player.press("d").contains("2 against 2")
 }
 
 test "a letter beyond the last coin does nothing" { expect screen_after("mzA") == screen_after("") }
@@ -308,9 +332,11 @@ test "a hint's promise goes as soon as the pans change" {
   expect player.says(each("a", "l", backspace)).starts_with("Type letters to load")
 }
 
-test "a weighing beyond the allowance is refused" {
+test "a weighing beyond the allowance is refused, and the game asks for the accusation" {
   var player = Player(:pocket)
-  expect player.says("{solving_three}=\r") == "You have no weighings left."
+  expect player.says("{solving_three}=\r")
+    == "You have no weighings left. Which coin do you ACCUSE? Press its letter."
+  expect player.says("b") == "Is coin b heavy (+) or light (-)?"
 }
 
 test "during play, a coin has the color of its mark, and not of what the record shows" {
