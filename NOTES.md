@@ -16,7 +16,7 @@ None.
 ## Other rules
 - The "hardest puzzle" is the result that leaves the most explanations. Tied results are equally likely.
 - Each puzzle allows the fewest weighings that make a win certain. All seven are open from the start.
-- A weighing with uneven or empty pans is refused, and costs nothing.
+- A weighing with uneven or empty pans is refused, and costs nothing. A refusal ends any marking as Space does, keeps the marks and pans, and says what letters now do. With no weighings left, it asks for the accusation.
 - There's one accusation in a game, and it can be made at any time. After the last weighing, the game asks for it.
 - If only the accused coin is still suspected, and it could be heavy or light, the accusation fails, and is answered with the same coin's other fault.
 - Marks are the player's own notes, and have no say in the verdict. A hint overwrites them, and says so if the win is gone. Backspace brings them back, but the hint still counts as used.

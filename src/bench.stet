@@ -171,6 +171,7 @@ fn Bench.weigh(edit self, roll: Roll) {
   claim has_weighed(old self, self)
 
   @game.weigh(@load, roll) catch reason {
+    if @tool is :marking(_) { @choose(:left_pan) }
     @notice = :refused(reason)
     return
   }

@@ -9,8 +9,8 @@ import ./suspects { Status }
 table refusal_text(reason: Refusal) -> Str {
   :game_over         => "This game is over."
   :no_weighings_left => "You have no weighings left."
-  :empty_pans        => "The pans are empty. Press a coin's letter to load it."
-  :uneven_pans       => "Put the same number of coins on each pan. That one was free."
+  :empty_pans        => "The pans are empty."
+  :uneven_pans       => "The pans are uneven: each needs the same number of coins. That one was free."
 }
 
 table result_text(tilt: Tilt) -> Str {
@@ -35,7 +35,7 @@ table mark_text(mark: Status) -> Str {
 
 pub fn during_play(bench: Bench) -> Text {
   match bench.notice {
-    some(:refused(reason)) => refusal_text(reason)
+    some(:refused(reason)) => "{refusal_text(reason)} {prompt(bench)}"
     some(:weighed(tilt)) => "{result_text(tilt)} {prompt(bench)}"
     some(:hinted(hint)) => hint_text(hint)
     none => prompt(bench)
