@@ -420,3 +420,16 @@ test "each screen names its keys" {
   )
   expect screen_after(keys).trim().ends_with(help)
 }
+
+test "after the last weighing, the rows offer neither a pan nor a weighing" {
+  var player = Player.at_menu()
+  expect not player.press("1a b\ra c\r").contains("switch pan")
+  marking = player.press("+")
+  expect not marking.contains("switch pan") and not marking.contains("Enter weigh")
+  expect player.says("\r").contains("Which coin do you ACCUSE?")
+}
+
+test "while marking or accusing, the rows say what Space does" {
+  (keys, offer) = each(("+", "Space end marking"), ("!", "Space cancel"), ("!a+", "Space cancel"))
+  expect screen_after(keys).contains(offer)
+}
