@@ -2,22 +2,24 @@
 // read what the screen promises, and try each key that it names on a copy of the game.
 import extra/term_ui as ui
 import ./app { App }
+import ./balance { Culprit, Fault }
+import ./bench { Bench }
 import ./game { Puzzle }
-import ./player { Player, backspace, left_arrow }
+import ./player { Player, backspace, down_arrow, escape, left_arrow, right_arrow, up_arrow }
 import ./screen { letter }
 
 // The smallest window, in which the words are likeliest to be cut off.
 const window = (60, 22)
 
-fn after(state: App, keys: Str) -> App {
+fn after(state: App, keys: Str) -> Player {
   var player = Player { state, session: ui.Session.new(window) }
   _ = player.sees(keys)
-  player.state
+  player
 }
 
 // The words for what this coin's letter does, which are found by pressing it.
 fn letter_effect(state: App, coin: Size) -> Text {
-  (was, now) = (state.bench, after(state, letter(coin)).bench)
+  (was, now) = (state.bench, after(state, letter(coin)).state.bench)
   if now.load != was.load {
     pan = if now.load[coin] is :aside { was.load[coin] } else { now.load[coin] }
     return "load the {pan.name.upper_ascii()} pan"
@@ -39,9 +41,92 @@ fn check_message(state: App, message: Str) {
   }
 }
 
+table sent_by(key: Str) -> Text {
+  "Space"     => " "
+  "Enter"     => "\r"
+  "Backspace" => backspace
+  "Esc"       => escape
+  "↑"         => up_arrow
+  "↓"         => down_arrow
+  "←"         => left_arrow
+  "→"         => right_arrow
+  else        => key
+}
+
+// Whether a key that took the bench from `was` to `now` did what these words say.
+fn does_in_play(action: Str, key: Str, was: Bench, now: Bench) -> Bool {
+  is_tidy = (now.game, now.load, now.marks) == (was.game, was.load, was.marks)
+  match action {
+    "switch pan" =>
+      is_tidy and (was.tool, now.tool) is (:left_pan, :right_pan) | (:right_pan, :left_pan)
+    "end marking" => is_tidy and was.tool is :marking(_) and now.tool is not :marking(_)
+    "cancel" =>
+      is_tidy and was.tool is :accusing(_) and now.tool != was.tool and now.accused_coin() is none
+    "undo" => now.game == was.game and now != was
+    "weigh" => now.game.record.size == was.game.record.size + 1
+    "confirm" =>
+      now.game.verdict is some(verdict) and was.tool == :accusing(:ready(verdict.accused))
+    "mark" => (key, now.tool) is ("+", :marking(:maybe_heavy))
+      | ("-", :marking(:maybe_light))
+      | ("=", :marking(:genuine))
+    "heavy" | "light" => (was.accused_coin(), Fault.from_name(action)) is (some(coin), some(fault))
+      and now.tool == :accusing(:ready(Culprit { coin, fault }))
+    "accuse" => now.tool == :accusing(:nobody) and now.tool != was.tool
+    "hint" => now.notice is some(:hinted(_))
+    else => panic("nothing says what it is to {action}")
+  }
+}
+
+fn has_started(state: App, puzzle: Puzzle) -> Bool {
+  state.screen is :game and state.bench == Bench.new(puzzle)
+}
+
+// Whether pressing this key does what these words say.
+fn does(action: Str, key: Str, was: App) -> Bool {
+  player = after(was, sent_by(key))
+  (now, puzzle) = (player.state, was.bench.game.puzzle)
+  if Puzzle.all.first_where(other => action == "start {other.title}") is some(named) {
+    return has_started(now, named)
+  }
+
+  match (action, was.screen) {
+    ("quit", _) => player.session.has_quit()
+    ("menu", _) => now.screen is :menu(_) and now.bench == was.bench
+    ("choose", :menu(selected)) =>
+      now.screen == :menu(selected.moved(if key == "↑" { -1 } else { 1 }))
+    // A game that's under way is asked about first.
+    ("play", :menu(selected)) =>
+      has_started(if was.bench.game.is_under_way() { after(now, "y").state } else { now }, selected)
+    ("keep my game", _) => now.pending is none and now.bench == was.bench
+    ("back to the scale" | "verdict", _) => now.screen is :game and now.bench == was.bench
+    ("watch the replay", _) => now.screen is :replay(0)
+    ("back", :replay(done)) => now.screen is :replay(shown) and shown == done - 1
+    ("forward", :replay(done)) => now.screen is :replay(shown) and shown == done + 1
+    ("retry", _) => has_started(now, puzzle)
+    ("next puzzle", _) => has_started(now, puzzle.moved(1))
+    else => does_in_play(action, key, was.bench, now.bench)
+  }
+}
+
 fn check_promises(edit player: Player, keys: Str) {
   screen = player.sees(keys)
   check_message(player.state, screen.message())
+  expect not screen.offers().is_empty() and not player.press("").contains("…")
+  var broken = List<Text>()
+  for (names, action) in screen.offers() {
+    if action == "coin" {
+      last = player.state.bench.game.puzzle.coins - 1
+      expect names == "a-{letter(last)}"
+      expect letter_effect(player.state, 0) == letter_effect(player.state, last)
+      continue
+    }
+
+    for key in names.words() {
+      if not does(action, key, player.state) { broken.push("{key} {action}") }
+    }
+  }
+
+  expect broken == []
 }
 
 test "the screen's promises are kept with any pans, in any mode, and after Enter there" {
@@ -49,6 +134,20 @@ test "the screen's promises are kept with any pans, in any mode, and after Enter
   _ = player.sees(each("", "a b\r", "a b\ra c\r") + each("", "a", "a b"))
   check_promises(edit player, each("", " ", "+", "-", "=", "!", "!a", "!a+", "?"))
   check_promises(edit player, "\r")
+}
+
+test "the screen's promises are kept in the menu, at the verdict and all through the replay" {
+  var player = Player(:pocket, window)
+  _ = player.sees(each("", "a b\r", "a b\ra c\r"))
+  for keys in [escape, escape, "!a+\r", "\r", right_arrow, right_arrow, escape, "1a b\r{escape}2"] {
+    check_promises(edit player, keys)
+  }
+}
+
+test "a window that's too small offers the menu just when Esc would show it" {
+  var player = Player(:mint, (each(59, 60, 76), each(21, 22)))
+  is_offered = player.press("").replace("\n", " ").contains("Esc goes to the menu")
+  expect player.press(escape).contains("THE SLIPPERY FALSE COIN") == is_offered
 }
 
 table Step | keys: Text {
@@ -64,6 +163,8 @@ table Step | keys: Text {
   hint     | "?"
   weighing | "{left_arrow}a b\r"
   verdict  | "!a+\r"
+  forward  | right_arrow
+  menu     | escape
 }
 
 test "the screen's promises are kept after any keys" (is_large: Bool, steps: List<Step>) {

@@ -51,6 +51,20 @@ pub fn Screen.message(self) -> Text {
   @lines.last_items(5).first_items(3).map(line => line.trim()).join(" ").trim()
 }
 
+// Each key that's offered in the last two rows, in bold, with the dim words after it.
+pub fn Screen.offers(self) -> List<(Text, Text)> {
+  var offers = List<(Text, Text)>()
+  for row in @frame.runs().last_items(2) {
+    for at in 1..row.size {
+      if row[at - 1].style.bold and row[at].style.dim {
+        offers.push((row[at - 1].text.trim(), row[at].text.trim()))
+      }
+    }
+  }
+
+  offers
+}
+
 fn Screen.find_row(self, label: Str) -> Int? {
   @lines[..@lines.size - 5].find_where(line => line.trim().starts_with(label))
 }
