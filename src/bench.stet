@@ -44,6 +44,8 @@ pub fn Bench.new(puzzle: Puzzle) -> Bench {
 
 pub fn Bench.is_loading(self) -> Bool { @load.any(place => place is not :aside) }
 
+pub fn Bench.has_past(self) -> Bool { not @past.is_empty() }
+
 fn Bench.remember(edit self) {
   @past.push(Setup { tool: @tool, load: @load, marks: @marks })
 }

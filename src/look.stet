@@ -37,12 +37,13 @@ pub table coin_style(status: Status) -> Style {
   :genuine        => Style { color: :numbered(252), background: :numbered(239) }
 }
 
-// A line of help, from pairs of a key and what it does.
-pub fn key_row(keys: [(Text, Text)]) {
+// A line of help, from pairs of a key and what it does. A key with no action is left out.
+pub fn key_row(keys: [(Text, Text?)]) {
   var runs = List<Run>()
   for (key, action) in keys {
+    words = action else continue
     runs.push(Run { text: " {key} ", style: strong })
-    runs.push(Run { text: "{action} ", style: faint })
+    runs.push(Run { text: "{words} ", style: faint })
   }
 
   ui.styled_text(runs, wraps: false, align: :center)

@@ -3,6 +3,7 @@ import extra/term_ui as ui
 import extra/tui { Style }
 import ./app { App }
 import ./balance { Weighing }
+import ./bench { Bench }
 import ./drawing
 import ./game { Game, Verdict }
 import ./ledger
@@ -21,9 +22,9 @@ pub fn show(edit state: App) {
   ui.with_size((columns, rows) => {
     needed = columns_needed(state)
     if columns >= needed and rows >= min_rows { return screen(edit state) }
-    ui.text(
-      "Make this window at least {needed} by {min_rows}. Esc goes to the menu, and Ctrl-C quits."
-    )
+    fits_menu = columns >= min_columns and rows >= min_rows
+    way_out = if fits_menu { "Esc goes to the menu, and Ctrl-C quits." } else { "Ctrl-C quits." }
+    ui.text("Make this window at least {needed} by {min_rows}. {way_out}")
     if ui.is_pressed(:escape) { state.open_menu() }
   })
 }
@@ -61,14 +62,23 @@ fn play_screen(edit state: App) {
     words.during_play(bench),
     if bench.notice is some(:refused(_)) { look.alarm } else { look.plain },
   )
+  play_key_rows(bench)
+  play_keys(edit state)
+}
+
+fn play_key_rows(bench: Bench) {
   look.key_row([
     (look.coin_key_range(bench.game.puzzle.coins), "coin"),
-    ("Space", "switch pan"),
-    ("Backspace", "undo"),
-    ("Enter", if bench.tool is :accusing(_) { "confirm" } else { "weigh" }),
+    ("Space", words.space_action(bench)),
+    ("Backspace", words.backspace_action(bench)),
+    ("Enter", words.enter_action(bench)),
   ])
-  look.key_row([("+ - =", "mark"), ("!", "accuse"), ("?", "hint"), ("Esc", "menu")])
-  play_keys(edit state)
+  if bench.accused_coin() is none {
+    accuse: Text? = if bench.tool is :accusing(_) { none } else { "accuse" }
+    look.key_row([("+ - =", "mark"), ("!", accuse), ("?", "hint"), ("Esc", "menu")])
+  } else {
+    look.key_row([("+", "heavy"), ("-", "light"), ("=", "mark"), ("?", "hint"), ("Esc", "menu")])
+  }
 }
 
 fn verdict_screen(edit state: App, verdict: Verdict) {
@@ -93,7 +103,11 @@ fn replay_screen(edit state: App, done: Size) {
   )
   is_slip = review.slip(game)?.step(game) == done
   message(words.replay_text(game, done), if is_slip { look.alarm } else { look.plain })
-  look.key_row([("←", "back"), ("→", "forward"), ("Enter", "verdict")])
+  look.key_row([
+    ("←", if done > 0 { "back" } else { none }),
+    ("→", if done < game.record.size { "forward" } else { none }),
+    ("Enter", "verdict"),
+  ])
   if ui.is_pressed(:left) or ui.is_pressed(:up) { state.replay(done - 1) }
   if ui.is_pressed(:right) or ui.is_pressed(:down) or ui.is_pressed(:char(' ')) {
     state.replay(done + 1)

@@ -408,17 +408,30 @@ test "up and down step through the replay too, and the beam swings again" {
 }
 
 test "each screen names its keys" {
-  play = "a-l coin Space switch pan Backspace undo Enter"
   tools = "+ - = mark ! accuse ? hint Esc menu"
+  naming = "+ - = mark ? hint Esc menu"
+  faults = "+ heavy - light = mark ? hint Esc menu"
   after_game = "r retry n next puzzle Esc menu q quit"
+  spent = "a b\r".repeat(3)
   (keys, help) = each(
-    ("", "{play} weigh\n{tools}"),
-    ("!", "{play} confirm\n{tools}"),
+    ("", "a-l coin Space switch pan\n{tools}"),
+    ("a", "a-l coin Space switch pan Backspace undo\n{tools}"),
+    ("a b", "a-l coin Space switch pan Backspace undo Enter weigh\n{tools}"),
+    ("a b+", "a-l coin Space end marking Backspace undo Enter weigh\n{tools}"),
+    ("!", "a-l coin Space cancel Backspace cancel\n{naming}"),
+    ("!a", "a-l coin Space cancel Backspace undo\n{faults}"),
+    ("!a+", "a-l coin Space cancel Backspace undo Enter confirm\n{faults}"),
+    (spent, "a-l coin\n{naming}"),
+    ("{spent}+a", "a-l coin Space end marking Backspace undo\n{tools}"),
+    ("{spent}+a ", "a-l coin Backspace undo\n{naming}"),
     ("!a+\r", "Enter watch the replay\n{after_game}"),
-    ("!a+\r\r", "← back → forward Enter verdict\n{after_game}"),
+    ("!a+\r\r", "Enter verdict\n{after_game}"),
+    ("{spent}a+\r\r", "→ forward Enter verdict\n{after_game}"),
+    ("{spent}a+\r\r ", "← back → forward Enter verdict\n{after_game}"),
+    ("{spent}a+\r\r   ", "← back Enter verdict\n{after_game}"),
     (escape, "↑ ↓ choose Enter play Esc back to the scale q quit"),
   )
-  expect screen_after(keys).trim().ends_with(help)
+  expect screen_after(keys).trim().ends_with("\n{help}")
 }
 
 test "after the last weighing, the rows offer neither a pan nor a weighing" {
