@@ -27,6 +27,25 @@ pub fn load_of(coins: Size, left: Str, right: Str) -> List<Place> {
   })
 }
 
+pub fn is_chain(char: Char) -> Bool { char is '\u{2800}'..='⣿' }
+
+// The parts of this picture's rows in which a chain is among a pan's letters, or beside one.
+pub fn tangles(picture: Frame) -> List<Text> {
+  var found = List<Text>()
+  middle = picture.columns / 2
+  for line in picture.text().lines() {
+    row = line.pad_end(picture.columns)
+    for side in [between(row, 0, middle), between(row, middle, picture.columns)] {
+      cells = " {side} ".char_list()
+      first = cells.find_where(char => char is 'a'..='z' | 'A'..='Z') else continue
+      last = cells.find_last_where(char => char is 'a'..='z' | 'A'..='Z') else first
+      if cells[first - 1..last + 2].any(is_chain) { found.push(side) }
+    }
+  }
+
+  found
+}
+
 pub type Screen { lines: List<Text>, frame: Frame }
 
 // A row of the record: what's under each coin's letter, and the words after those.

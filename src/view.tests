@@ -446,3 +446,12 @@ test "while marking or accusing, the rows say what Space does" {
   (keys, offer) = each(("+", "Space end marking"), ("!", "Space cancel"), ("!a+", "Space cancel"))
   expect screen_after(keys).contains(offer)
 }
+
+test "the chains are clear of the coins, before and after Enter" {
+  var player = Player.at_menu(each((77, 22), (80, 24)))
+  loaded = each("abcdefghijklmnopqrs tuvwxyzABCDEFGHIJKL", "abcdefghijklm nopqrstuvwxyz")
+  for keys in ["7{loaded}", "\r"] {
+    expect keys_to_load(player.sees(keys).balance().load) == loaded
+    expect screen.tangles(player.frame()) == []
+  }
+}
