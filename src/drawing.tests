@@ -1,3 +1,5 @@
+import ./screen
+
 fn picture(size: (Int, Int), load: [Place], tilt: Tilt) -> Text {
   var frame = Frame.new(size)
   draw(edit frame, load, lean(tilt, swing_frames), _ => look.plain)
@@ -38,4 +40,44 @@ test "the beam slopes down to the pan that sank" {
   }) else panic("two ends")
 
   expect (left > right) == (tilt is :left_down) and (left < right) == (tilt is :right_down)
+}
+
+// Each coin is shown once and clear of the chains, which still reach both ends of both pans.
+fn check_piles(size: (Int, Int), left: Size, right: Size, leaning: F64) {
+  var frame = Frame.new(size)
+  load = List.filled(left, Place.left) + List.filled(right, Place.right)
+  draw(edit frame, load, leaning, _ => look.plain)
+  expect screen.tangles(frame) == []
+
+  letters = frame.text().replace("left", "").replace("right", "")
+  for coin in 0..load.size { expect letters.count(screen.letter(coin)) == 1 }
+
+  rows = frame.text().lines().map(line => line.pad_end(size.0).char_list())
+  var hung_ends = 0
+  for row in 1..rows.size {
+    for column, char in rows[row] {
+      if char == '▀' and screen.is_chain(rows[row - 1][column]) { hung_ends += 1 }
+    }
+  }
+
+  expect hung_ends == 4
+}
+
+test "the chains are clear of any number of coins" {
+  size = each((60, min_rows), (77, min_rows), (80, 11), (60, 40), (151, 27))
+  for left in 0..=39 { check_piles(size, left, min(left, 39 - left), 0.0) }
+}
+
+type Columns = Int where 60 <= it <= 250
+type Rows = Int where min_rows <= it <= 70
+type PanCount = Int where 0 <= it <= 19
+type SwingFrame = Int where 0 <= it <= swing_frames
+
+test "the chains are clear of the coins in any window, all through the swing" (
+  size: (Columns, Rows),
+  count: PanCount,
+  tilt: Tilt,
+  frames_done: SwingFrame,
+) {
+  check_piles(size, count, count, lean(tilt, frames_done))
 }
