@@ -95,7 +95,8 @@ fn draw_chains(edit frame: Frame, shape: Shape, column: Int, hook_row: Int) {
   }
 }
 
-// Coins are drawn as large as the pan has room for, in rows from the bottom up.
+// Coins are drawn as large as the pan has room for, in rows from the bottom up. Each row hides
+// the chains behind it, and for a cell on either side.
 fn draw_pile(
   edit frame: Frame,
   shape: Shape,
@@ -117,6 +118,8 @@ fn draw_pile(
   var row = bottom
   for layer in coins.chunks(room / pitch) {
     start = column - (layer.size * pitch - 1) / 2
+    width = (layer.size - 1) * pitch + 1 + 2 * margin.size
+    frame.put(start - 1, row, " ".repeat(width + 2), look.plain)
     for at, coin in layer {
       frame.put(start + at * pitch, row, "{margin}{look.coin_key(coin)}{margin}", coin_style(coin))
     }
