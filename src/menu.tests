@@ -96,3 +96,8 @@ test "only y, in answer to the question, loses a game that's under way" (keys: L
     if player.state.screen is :game { shown = player.press(escape) }
   }
 }
+
+test "a short window has no hole under the menu's title" {
+  var player = Player.at_menu(each((60, 22), (80, 22)))
+  expect not player.press("").contains("THE SLIPPERY FALSE COIN\n\n\n")
+}
