@@ -101,3 +101,16 @@ test "a short window has no hole under the menu's title" {
   var player = Player.at_menu(each((60, 22), (80, 22)))
   expect not player.press("").contains("THE SLIPPERY FALSE COIN\n\n\n")
 }
+
+test "in any window the menu is whole and has no hole, and a balance fills any room for one" {
+  size = (each(60, 64, 70, 75, 76, 80, 200), each(22, 23, 24, 25, 26, 50))
+  var player = Player(:dozen, size)
+  shown = player.press("a b\r{escape}{each("", "2")}").trim()
+  expect shown.starts_with("THE SLIPPERY FALSE COIN\n") and not shown.contains("\n\n\n")
+  expect shown.replace("\n", " ").contains(confession) and shown.contains("7 The royal mint")
+  expect shown.ends_with("q quit") or shown.ends_with("keep my game")
+
+  unused = size.1 - shown.lines().size
+  has_balance = ["left", "right", "▄▄▄█████▄▄▄"].all(part => shown.contains(part))
+  expect if has_balance { unused == 0 } else { unused < drawing.min_rows - 1 }
+}
