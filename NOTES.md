@@ -24,5 +24,5 @@ None.
 - In the menu, Esc goes back to the current game, and `q` quits at once.
 - A game is under way when it has a weighing and no verdict. Starting a puzzle from the menu then first asks whether to abandon that game, and names it. `y` starts the puzzle, `n` or Esc leaves the menu as it was, Ctrl-C quits, and other keys do nothing.
 - The key rows leave out a key that would do nothing or be refused, so "Enter weigh" shows only with even, loaded pans. The menu says "Enter play" even when it will ask first.
-- The window has to be at least 60 by 22, or 77 by 22 for 39 coins. A smaller one says so, and the game waits.
+- The window has to be at least 60 by 22, or 77 by 22 for 39 coins. A smaller one says so, and the game waits. The menu leaves out its balance when there's no room for it.
 - Quitting exits with 0, Ctrl-C with 130, and having no terminal with 1.

@@ -1,6 +1,6 @@
 // The first screen: the opponent's confession, and the list of puzzles.
 import extra/term_ui as ui
-import extra/tui { Run, Style }
+import extra/tui { Run, Style, wrap }
 import ./app { App, Award }
 import ./drawing
 import ./game { Puzzle }
@@ -8,21 +8,36 @@ import ./look
 
 const confession = "One of these coins is false, and it may be heavy or light. I admit that I haven't decided which. Every time you weigh, I'll give the least helpful answer that agrees with my earlier ones. Leave me only one explanation, and name it. Guess, and I'll show you another."
 
+const max_confession_columns = 76
+
 table award_text(award: Award?) -> Str {
   none           => ""
   some(:hinted)  => "☆ won with hints"
   some(:unaided) => "★ won"
 }
 
-pub fn show(edit state: App, selected: Puzzle) {
+// Besides the confession and the puzzles, there's the title, a gap, the question and the keys.
+fn rows_of_words(columns: Size) -> Int {
+  paragraph = [Run { text: confession, style: look.plain }]
+  wrap(paragraph, min(columns, max_confession_columns)).size + Puzzle.all.size + 4
+}
+
+// The balance takes the rows that the words leave. If that's too few, the words are centered.
+pub fn show(edit state: App, selected: Puzzle, columns: Size, rows: Size) {
+  has_balance = rows - rows_of_words(columns) >= drawing.min_rows
+  if not has_balance { ui.spacer() }
   ui.label("THE SLIPPERY FALSE COIN", style: Style { ..look.brass, bold: true }, align: :center)
-  ui.canvas((edit frame) => {
-    drawing.draw(edit frame, [:left, :right], 0.5, _ => look.coin_style(:heavy_or_light))
-  })
+  if has_balance {
+    ui.canvas((edit frame) => {
+      drawing.draw(edit frame, [:left, :right], 0.5, _ => look.coin_style(:heavy_or_light))
+    })
+  } else {
+    ui.label("")
+  }
 
   ui.row(() => {
     ui.spacer()
-    ui.text(confession, align: :center, width: :at_most(76))
+    ui.text(confession, align: :center, width: :at_most(max_confession_columns))
     ui.spacer()
   })
 
@@ -35,6 +50,8 @@ pub fn show(edit state: App, selected: Puzzle) {
     some(chosen) => ask_to_abandon(edit state, chosen)
     none => offer_puzzles(edit state, selected)
   }
+
+  if not has_balance { ui.spacer() }
 }
 
 fn ask_to_abandon(edit state: App, chosen: Puzzle) {

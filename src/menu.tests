@@ -106,7 +106,10 @@ test "in any window the menu is whole and has no hole, and a balance fills any r
   size = (each(60, 64, 70, 75, 76, 80, 200), each(22, 23, 24, 25, 26, 50))
   var player = Player(:dozen, size)
   shown = player.press("a b\r{escape}{each("", "2")}").trim()
-  expect shown.starts_with("THE SLIPPERY FALSE COIN\n") and not shown.contains("\n\n\n")
+  body = shown.strip_prefix("THE SLIPPERY FALSE COIN\n") else panic("there's no title")
+
+  // A tall balance keeps a little room above it, for its beam to rise into.
+  expect body.bytes.skip(0, "\n") <= size.1 / 16 and not body.trim().contains("\n\n\n")
   expect shown.replace("\n", " ").contains(confession) and shown.contains("7 The royal mint")
   expect shown.ends_with("q quit") or shown.ends_with("keep my game")
 

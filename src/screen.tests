@@ -70,10 +70,11 @@ pub fn Screen.message(self) -> Text {
   @lines.last_items(5).first_items(3).map(line => line.trim()).join(" ").trim()
 }
 
-// Each key that's offered in the last two rows, in bold, with the dim words after it.
+// Each key that's offered in the last two rows of text, in bold, with the dim words after it.
 pub fn Screen.offers(self) -> List<(Text, Text)> {
   var offers = List<(Text, Text)>()
-  for row in @frame.runs().last_items(2) {
+  last = @lines.find_last_where(line => not line.is_blank()) else panic("the screen is blank")
+  for row in @frame.runs()[last - 1..last + 1] {
     for at in 1..row.size {
       if row[at - 1].style.bold and row[at].style.dim {
         offers.push((row[at - 1].text.trim(), row[at].text.trim()))

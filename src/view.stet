@@ -21,7 +21,7 @@ const frame_time = 33ms
 pub fn show(edit state: App) {
   ui.with_size((columns, rows) => {
     needed = columns_needed(state)
-    if columns >= needed and rows >= min_rows { return screen(edit state) }
+    if columns >= needed and rows >= min_rows { return screen(edit state, columns, rows) }
     fits_menu = columns >= min_columns and rows >= min_rows
     way_out = if fits_menu { "Esc goes to the menu, and Ctrl-C quits." } else { "Ctrl-C quits." }
     ui.text("Make this window at least {needed} by {min_rows}. {way_out}")
@@ -34,11 +34,11 @@ fn columns_needed(state: App) -> Int {
   max(min_columns, ledger.min_columns(state.bench.game))
 }
 
-fn screen(edit state: App) {
+fn screen(edit state: App, columns: Size, rows: Size) {
   if state.is_swinging() and ui.every("swing", frame_time) { state.advance_swing() }
   if state.screen is not :menu(_) { title_bar(state.bench.game) }
   match (state.screen, state.bench.game.verdict) {
-    (:menu(selected), _) => menu.show(edit state, selected)
+    (:menu(selected), _) => menu.show(edit state, selected, columns, rows)
     (:game, none) => play_screen(edit state)
     (:game, some(verdict)) => verdict_screen(edit state, verdict)
     (:replay(done), _) => replay_screen(edit state, done)
