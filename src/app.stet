@@ -47,6 +47,10 @@ pub fn App.replay(edit self, done: Int) {
 }
 
 pub fn App.confirm(edit self) {
+  // The opponent gets a fresh roll of the whole die, just as it fell.
+  claim before random.Rng.below(_, sides) { sides == opponent.faces }
+  claim before Bench.confirm(_, roll) { last random.Rng.below returned rolled and roll == rolled }
+
   weighed = @bench.game.record.size
   @bench.confirm(@rng.below(opponent.faces))
   if @bench.game.record.size > weighed { @frames_done = 0 }

@@ -287,9 +287,12 @@ test "the largest puzzle goes on into capital letters" {
 }
 
 test "a three-way tie goes each way about as often, game after game" {
+  set_time_limit(120s)
   var player = Player(seed: each(1..=3))
-  tilts = List.filled_by(60, _ => player.sees("{escape}4yabcd efgh\r").balance().tilt)
-  for tilt in Tilt.all { expect tilts.count(other => other == tilt) >= 10 }
+  tilts = List.filled_by(300, _ => player.sees("{escape}4yabcd efgh\r").balance().tilt)
+
+  // A fair count is 100, give or take 8. A die of four faces would make one 150.
+  for tilt in Tilt.all { expect 75 <= tilts.count(other => other == tilt) <= 125 }
 }
 
 test "a two-way tie goes each way about as often, game after game" {
