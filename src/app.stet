@@ -30,6 +30,12 @@ pub fn App.open_menu(edit self) { (@screen, @pending) = (:menu(@bench.game.puzzl
 
 // If a game is under way, the puzzle has to wait for the player's answer.
 pub fn App.start(edit self, puzzle: Puzzle) {
+  claim if (old @bench).game.record.size > 0 and (old @bench).game.verdict is none {
+    @bench == old @bench and @pending == puzzle
+  } else {
+    @bench == Bench.new(puzzle) and @screen is :game
+  }
+
   if @bench.game.is_under_way() { @pending = puzzle } else { @replace_game(puzzle) }
 }
 

@@ -158,13 +158,16 @@ pub fn Bench.confirm(edit self, roll: Roll) {
 }
 
 // Just what was on the pans is weighed, and the result that's announced is the one that's recorded.
-// A refusal costs nothing, and has a reason.
+// A refusal costs nothing, has a reason, and ends any marking.
 spec fn has_weighed(before: Bench, bench: Bench) -> Bool {
   bench.game.verdict == before.game.verdict and match bench.notice {
     some(:weighed(tilt)) =>
       bench.game.record == before.game.record + [Weighing { load: before.load, tilt }]
-    some(:refused(reason)) =>
-      bench.game == before.game and before.game.refusal(before.load) == reason
+    some(:refused(reason)) => bench.game == before.game
+      and before.game.refusal(before.load) == reason
+      and bench.load == before.load
+      and bench.marks == before.marks
+      and bench.tool is not :marking(_)
     else => false
   }
 }

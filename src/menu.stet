@@ -24,6 +24,12 @@ fn rows_of_words(columns: Size) -> Int {
 
 // The balance takes the rows that the words leave. If that's too few, the words are centered.
 pub fn show(edit state: App, selected: Puzzle, columns: Size, rows: Size) {
+  // A game with a weighing and no verdict is left as it was, unless the question got a y.
+  spec game = old state.bench.game
+  claim if game.record.size > 0 and game.verdict is none and state.bench != old state.bench {
+    old state.pending is not none and ui.is_pressed(:char('y'), _, _) returned true
+  }
+
   has_balance = rows - rows_of_words(columns) >= drawing.min_rows
   if not has_balance { ui.spacer() }
   ui.label("THE SLIPPERY FALSE COIN", style: Style { ..look.brass, bold: true }, align: :center)
