@@ -36,7 +36,8 @@ fn letter_effect(state: App, coin: Size) -> Text {
 
 // A refusal has to say what letters do, and any message that speaks of them has to be right.
 fn check_message(state: App, message: Str) {
-  if message.contains("letter") or state.bench.notice is some(:refused(_)) {
+  shows_refusal = state.screen is :game and state.bench.notice is some(:refused(_))
+  if message.contains("letter") or shows_refusal {
     expect message.contains(letter_effect(state, 0))
   }
 }
@@ -138,7 +139,7 @@ test "the screen's promises are kept with any pans, in any mode, and after Enter
 
 test "the screen's promises are kept in the menu, at the verdict and all through the replay" {
   var player = Player(:pocket, window)
-  _ = player.sees(each("", "a b\r", "a b\ra c\r"))
+  _ = player.sees(each("", "\r", "a b\r", "a b\ra c\r"))
   for keys in [escape, escape, "!a+\r", "\r", right_arrow, right_arrow, escape, "1a b\r{escape}2"] {
     check_promises(edit player, keys)
   }
