@@ -1,6 +1,6 @@
 // Types into the built program, PROGRAM, on a terminal of its own, and checks what it draws.
 //
-// It plays the largest puzzle through to its replay.
+// It plays the largest puzzle through to its replay, and declines to abandon it on the way.
 import exec
 import net
 import settings
@@ -32,6 +32,10 @@ fn main() {
     ("", "THE SLIPPERY FALSE COIN"),
     ("7", "4 weighings left"),
     ("abcdefghijklm nopqrstuvwxyz\r", "3 weighings left"),
+    ("\x1b", "THE SLIPPERY FALSE COIN"),
+    ("1", "Abandon your game of The royal mint?"),
+    ("\rqn", "back to the scale"),
+    ("\x1b", "3 weighings left"),
     ("??\r??\r??\r", "0 weighings left"),
     ("a+\r", "watch the replay"),
     ("\r", "78 left"),
