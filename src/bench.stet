@@ -147,7 +147,7 @@ pub fn Bench.confirm(edit self, roll: Roll) {
     :accusing(:ready(culprit)) =>
       @game.verdict?.accused == culprit and @game.record == old @game.record
     :accusing(_) => @game == old @game
-    else => has_weighed(old self, self)
+    else => has_weighed(old self, self, roll)
   }
 
   match @tool {
@@ -157,12 +157,13 @@ pub fn Bench.confirm(edit self, roll: Roll) {
   }
 }
 
-// Just what was on the pans is weighed, and the result that's announced is the one that's recorded.
-// A refusal costs nothing, has a reason, and ends any marking.
-spec fn has_weighed(before: Bench, bench: Bench) -> Bool {
+// Just what was on the pans is weighed, and the opponent's answer to this roll is both announced
+// and recorded. A refusal costs nothing, has a reason, and ends any marking.
+spec fn has_weighed(before: Bench, bench: Bench, roll: Roll) -> Bool {
   bench.game.verdict == before.game.verdict and match bench.notice {
-    some(:weighed(tilt)) =>
-      bench.game.record == before.game.record + [Weighing { load: before.load, tilt }]
+    some(:weighed(tilt)) => bench.game.record
+        == before.game.record + [Weighing { load: before.load, tilt }]
+      and tilt == opponent.answer(before.game.statuses(), before.load, roll)
     some(:refused(reason)) => bench.game == before.game
       and before.game.refusal(before.load) == reason
       and bench.load == before.load
@@ -173,7 +174,7 @@ spec fn has_weighed(before: Bench, bench: Bench) -> Bool {
 }
 
 fn Bench.weigh(edit self, roll: Roll) {
-  claim has_weighed(old self, self)
+  claim has_weighed(old self, self, roll)
 
   @game.weigh(@load, roll) catch reason {
     if @tool is :marking(_) { @choose(:left_pan) }
