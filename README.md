@@ -13,13 +13,15 @@ Each coin is a letter. Press `4` for the classic dozen, type `abcd efgh` and pre
 | Key | What it does |
 |-|-|
 | a letter | Puts that coin on the current pan, or takes it off. After `z` come the capitals |
-| Space, ←, → | Changes pan |
+| Space, ←, → | Changes pan, or ends the marking or cancels the accusation |
 | Backspace | Undoes the latest letter or hint since the last weighing, or the latest part of an accusation |
-| Enter | Weighs |
+| Enter | Weighs. If the weighing is refused, that ends any marking |
 | `+`, `-` or `=`, then letters | Marks coins as maybe heavy, maybe light or genuine. Space goes back to the pans |
 | `!`, a letter, `+` or `-`, Enter | Accuses that coin of being heavy or light, which ends the game |
 | `?` | Puts your marks right. If they're right already, it loads a winning weighing |
-| Esc | Opens the menu, where `q` quits |
+| Esc | Opens the menu, where `q` quits. Once you've weighed, starting a puzzle there asks before it abandons your game: `y` agrees, and `n` or Esc keeps it |
+
+The two rows at the bottom of the screen say what the keys do at that moment.
 
 In the record, ▼ is a coin whose pan sank, ▲ one whose pan rose, and = one whose pan stayed level. After the verdict, Enter starts the replay, and ← and → step through it.
 
@@ -28,19 +30,22 @@ A *sure win* is defined by the game itself: only one explanation is left, or som
 
 - Some false coin always explains every result so far. That means that with this coin a gram heavy or light, the pan with more grams sank each time.
 - Every result leaves as many explanations as any other would. If any result of your weighing would spoil your sure win, you get a result that does.
-- The opponent breaks a tie by rolling a die, and each of the tied results has the same number of its faces. That the die is rolled fairly is only tested.
+- The opponent breaks a tie by rolling a die, and each of the tied results has the same number of its faces. Each weighing asks the random generator for a roll of the whole die, and uses it unchanged. That the generator's rolls are fair, and differ from game to game, is only tested.
 - You win exactly when what you name is the only explanation left. Otherwise the answer is a different explanation that fits the whole record, with another coin whenever one fits.
-- Every puzzle starts as a sure win, and wouldn't with one weighing fewer. You can make any weighing with even, loaded pans until the allowance is used up, and none after that. A refusal costs nothing, and its reason is one that applies.
+- Every puzzle starts as a sure win, and wouldn't with one weighing fewer. You can make any weighing with even, loaded pans until the allowance is used up, and none after that. A refusal costs nothing, keeps your pans and marks, and ends any marking. Its reason is one that applies.
 - Within a game, no result or verdict is taken back, and nor is the fact that you used a hint.
+- In the menu, a game that has a weighing and no verdict stays as it is, unless the question is open and you press `y`. That the question is shown, and what `y`, `n` and Esc then do, is only tested.
 - Confirming weighs just the coins that are on the pans, or makes just the accusation that's ready.
 - The suspects worked out for each step of the replay are exactly those that explain the record up to it. The win was sure at every step before the weighing that's blamed for a loss, and at none after it. The accusation is blamed only if the win was still sure: as a guess if several explanations were left, and as a wrong name if one was.
 - The weighing that the replay works out in place of a slip would have been accepted at that step, and would have kept the win whatever its result.
 - A hint sets the marks to what the record shows. It finds one explanation left, the win sure or the win gone only when that's so, and a weighing that it loads keeps the win.
 
-The proofs stop at the program's state: none is about which key does what, or about what's drawn or said. They cover calls that return, and don't rule out a panic.
+Apart from that `y`, the proofs stop at the program's state: none is about which key does what, or about what's drawn or said. They cover calls that return, and don't rule out a panic.
 
 ## What's only tested
 - **The screen.** src/honesty.tests plays chosen and generated games by their keys, in three sizes of window, and reads the screen as a player would. It checks the balance, the record, the opponent's words, the hints, the verdict and every step of the replay against each other, and against a slow model that weighs in grams. Advice is read back from the screen and tried on that model.
+- **What the screen says of the keys.** src/promises.tests reads the key rows, and what the message says of letters, in each mode and after generated keys. It presses each key on a copy of the game, and checks that it does what was said.
+- **The layout.** The chains are checked to be clear of every number of coins, and in generated window sizes. The menu is checked for holes in 42 sizes.
 - **The die.** Ties are seen to go different ways within a game, between games and between runs, and each way about as often.
 - **Backspace** is tried on generated runs of letters and hints, and has to bring back each earlier screen.
 - **The other keys, the marks, the colors, the menu and its awards** have example tests.
