@@ -12,6 +12,9 @@ None.
 6. The replay tells the truth about who was still suspected, and about where my sure win slipped away.
 7. No key in the menu replaces a game that's under way until I've answered `y`.
 8. When the screen tells me what a key will do, the key does that.
+9. Every practice game starts as a sure win, from a position that I really reached, with no more weighings than I had there.
+10. Every result in a practice game, even after `/`, is one that the scale could have given in a real game.
+11. Nothing that I do in practice changes my stars or the real game that it came from.
 
 ## Other rules
 - The "hardest puzzle" is the result that leaves the most explanations. Tied results are equally likely.
@@ -22,7 +25,11 @@ None.
 - Marks are the player's own notes, and have no say in the verdict. A hint overwrites them, and says so if the win is gone. Backspace brings them back, but the hint still counts as used.
 - The menu shows ★ for a puzzle that was won unaided, and ☆ for one won only with hints. Nothing is saved between runs.
 - In the menu, Esc goes back to the current game, and `q` quits at once.
-- A game is under way when it has a weighing and no verdict. Starting a puzzle from the menu then first asks whether to abandon that game, and names it. `y` starts the puzzle, `n` or Esc leaves the menu as it was, Ctrl-C quits, and other keys do nothing.
+- A game is under way when it has a weighing, even one carried into practice, and no verdict. Starting a puzzle from the menu then first asks whether to abandon that game, names it, and says if it's practice. `y` starts the puzzle, `n` or Esc leaves the menu as it was, Ctrl-C quits, and other keys do nothing.
+- After a verdict, `p` practices from the latest step, up to the one shown, that had a sure win and a weighing left. My marks are those that I had at my next weighing or accusation from there.
+- A practice game starts with nothing loaded. Until I load a coin, the balance shows the last carried weighing at rest, as it does between the weighings of a real game.
+- Before a practice game's verdict, `/` goes round the results that tied for hardest in the latest weighing: left pan sank, level, right pan sank. It brings back the marks that I weighed with, and Backspace doesn't undo it.
+- After a practice game's verdict, `o` brings back the real game, at its verdict. Starting a real game, by `r`, `n` or the menu, forgets that one.
 - The key rows leave out a key that would do nothing or be refused, so "Enter weigh" shows only with even, loaded pans. The menu says "Enter play" even when it will ask first.
 - The window has to be at least 60 by 22, or 77 by 22 for 39 coins. A smaller one says so, and the game waits. The menu leaves out its balance when there's no room for it.
 - Quitting exits with 0, Ctrl-C with 130, and having no terminal with 1.
