@@ -45,6 +45,11 @@ pub fn App.replace_game(edit self, puzzle: Puzzle) {
   (@screen, @bench, @pending) = (:game, Bench.new(puzzle), none)
 }
 
+// `shown` is the step of the replay that's on the screen.
+pub fn App.practice(edit self, shown: Size) {
+  (@screen, @bench, @frames_done) = (:game, @bench.practice(shown), swing_frames)
+}
+
 // Shows the game as it stood after this many weighings, if it had that many.
 pub fn App.replay(edit self, done: Int) {
   if not 0 <= done <= @bench.game.record.size { return }
@@ -61,7 +66,7 @@ pub fn App.confirm(edit self) {
   @bench.confirm(@rng.below(opponent.faces))
   if @bench.game.record.size > weighed { @frames_done = 0 }
   puzzle = @bench.game.puzzle
-  if @bench.game.is_won() and @awards.get(puzzle) != :unaided {
+  if @bench.game.is_won() and not @bench.game.is_practice and @awards.get(puzzle) != :unaided {
     @awards[puzzle] = if @bench.used_hint { :hinted } else { :unaided }
   }
 }

@@ -3,6 +3,7 @@
 import ./balance { Culprit, Fault, Place, Tilt, Weighing }
 import ./game { Game, Puzzle, Refusal, is_later }
 import ./opponent { Roll }
+import ./review
 import ./strategy { can_force_win, keeps_sure_win }
 import ./suspects { Status, explanations }
 
@@ -26,6 +27,8 @@ pub type Bench {
   pub readonly notice: Notice? = none,
   // What the player believes of each coin, which may be wrong. The game never looks at it.
   pub readonly marks: List<Status>,
+  // The marks as they stood at each weighing in the record.
+  pub readonly marks_when_weighed: List<List<Status>> = [],
   pub readonly used_hint: Bool = false,
   pub readonly load: List<Place>,
   // How things stood before each letter or hint since the last weighing.
@@ -40,6 +43,20 @@ fn empty_pans(puzzle: Puzzle) -> List<Place> { List.filled(puzzle.coins, Place.a
 
 pub fn Bench.new(puzzle: Puzzle) -> Bench {
   Bench { game: Game.new(puzzle), marks: suspects.at_start(puzzle.coins), load: empty_pans(puzzle) }
+}
+
+// The practice game that's offered at step `shown` of this finished game's replay.
+pub fn Bench.practice(self, shown: Size) -> Bench {
+  require @game.verdict is not none, shown <= @game.record.size
+
+  done = review.practice_step(@game, shown)
+  Bench {
+    game: @game.practice(done),
+    // The move from the last step was the accusation, and no mark has changed since.
+    marks: if done < @game.record.size { @marks_when_weighed[done] } else { copy @marks },
+    marks_when_weighed: copy @marks_when_weighed[..done],
+    load: empty_pans(@game.puzzle),
+  }
 }
 
 pub fn Bench.is_loading(self) -> Bool { @load.any(place => place is not :aside) }
@@ -182,6 +199,7 @@ fn Bench.weigh(edit self, roll: Roll) {
     return
   }
 
+  @marks_when_weighed.push(@marks)
   (@load, @past) = (empty_pans(@game.puzzle), [])
   @choose(:left_pan)
   @notice = :weighed(@game.record[@game.record.size - 1].tilt)

@@ -29,6 +29,7 @@ pub type Game {
   pub readonly puzzle: Puzzle,
   pub readonly record: List<Weighing> = [],
   pub readonly verdict: Verdict? = none,
+  pub readonly is_practice: Bool = false,
 }
   claim @record.size <= @puzzle.weighings
   claim every weighing in @record { is_fair(weighing.load, @puzzle.coins) }
@@ -78,6 +79,13 @@ pub fn Game.new(puzzle: Puzzle) -> Game {
 
   proof starts_well(puzzle)
   Game { puzzle }
+}
+
+// A practice game that carries over this one's first `done` weighings.
+pub fn Game.practice(self, done: Size) -> Game {
+  require done <= @record.size
+
+  Game { puzzle: @puzzle, record: copy @record[..done], is_practice: true }
 }
 
 pub fn Game.weighings_left(self) -> WeighingCount {

@@ -90,6 +90,14 @@ fn does(action: Str, key: Str, was: App) -> Bool {
     return has_started(now, named)
   }
 
+  if action.strip_prefix("practice from no. ")?.to_int() is some(next) {
+    game = now.bench.game
+    return now.screen is :game
+      and game.is_practice
+      and game.verdict is none
+      and game.record == was.bench.game.record[..next - 1]
+  }
+
   match (action, was.screen) {
     ("quit", _) => player.session.has_quit()
     ("menu", _) => now.screen is :menu(_) and now.bench == was.bench
@@ -145,6 +153,20 @@ test "the screen's promises are kept in the menu, at the verdict and all through
   }
 }
 
+test "the screen's promises are kept in any mode of a practice game" {
+  var player = Player(:dozen, window)
+  _ = player.sees("abcd efgh\r!a+\rp" + each("", "a b", "??\r??\r"))
+  check_promises(edit player, each("", "+", "!", "!a", "!a+", "?"))
+}
+
+test "the screen's promises are kept after a practice game, and in the menu during one" {
+  var player = Player(:dozen, window)
+  _ = player.sees("abcd efgh\r!a+\rpa b\r")
+  for keys in [escape, "2", "n{escape}!a+\r", "\r", right_arrow, right_arrow, escape] {
+    check_promises(edit player, keys)
+  }
+}
+
 test "a window that's too small offers the menu just when Esc would show it" {
   var player = Player(:mint, (each(59, 60, 76), each(21, 22)))
   is_offered = player.press("").replace("\n", " ").contains("Esc goes to the menu")
@@ -166,6 +188,7 @@ table Step | keys: Text {
   verdict  | "!a+\r"
   forward  | right_arrow
   menu     | escape
+  practice | "!a+\rp"
 }
 
 test "the screen's promises are kept after any keys" (is_large: Bool, steps: List<Step>) {

@@ -110,3 +110,15 @@ pub fn better_load(game: Game) -> List<Place>? {
 
   strategy.best_load(statuses_after(game, done))
 }
+
+// The latest step, up to `shown`, at which the win was sure and a weighing was left.
+pub fn practice_step(game: Game, shown: Size) -> Size {
+  require shown <= game.record.size
+
+  for done in reverse 1..shown + 1 {
+    left = game.puzzle.weighings - done
+    if left > 0 and strategy.has_sure_win(statuses_after(game, done), left) { return done }
+  }
+
+  0
+}

@@ -89,9 +89,12 @@ fn verdict_screen(edit state: App, verdict: Verdict) {
     (edit frame) => ledger.draw_verdict(edit frame, game, verdict),
   )
   message(words.verdict_text(game, verdict), if game.is_won() { look.success } else { look.strong })
-  look.key_row([("Enter", "watch the replay")])
+  look.key_row([
+    ("Enter", "watch the replay"),
+    ("p", words.practice_action(game, game.record.size)),
+  ])
   if ui.is_pressed(:enter) { state.replay(0) }
-  after_game_keys(edit state)
+  after_game_keys(edit state, game.record.size)
 }
 
 fn replay_screen(edit state: App, done: Size) {
@@ -107,6 +110,7 @@ fn replay_screen(edit state: App, done: Size) {
     ("←", if done > 0 { "back" } else { none }),
     ("→", if done < game.record.size { "forward" } else { none }),
     ("Enter", "verdict"),
+    ("p", words.practice_action(game, done)),
   ])
   if ui.is_pressed(:left) or ui.is_pressed(:up) { state.replay(done - 1) }
   if ui.is_pressed(:right) or ui.is_pressed(:down) or ui.is_pressed(:char(' ')) {
@@ -114,12 +118,14 @@ fn replay_screen(edit state: App, done: Size) {
   }
 
   if ui.is_pressed(:enter) { state.screen = :game }
-  after_game_keys(edit state)
+  after_game_keys(edit state, done)
 }
 
-fn after_game_keys(edit state: App) {
+// `shown` is the step of the replay. The verdict counts as the last one.
+fn after_game_keys(edit state: App, shown: Size) {
   puzzle = state.bench.game.puzzle
   look.key_row([("r", "retry"), ("n", "next puzzle"), ("Esc", "menu"), ("q", "quit")])
+  if ui.is_pressed(:char('p')) { state.practice(shown) }
   if ui.is_pressed(:char('r')) { state.start(puzzle) }
   if ui.is_pressed(:char('n')) { state.start(puzzle.moved(1)) }
   if ui.is_pressed(:escape) { state.open_menu() }
@@ -154,6 +160,11 @@ fn title_bar(game: Game) {
   ui.row(padding: (1, 0), () => {
     ui.label("{game.puzzle.title}: {game.puzzle.coins} coins", style: look.strong)
     ui.spacer()
+    if game.is_practice {
+      ui.label("practice", style: Style { ..look.brass, reverse: true })
+      ui.spacer()
+    }
+
     ui.label("{left.with_noun("weighing", "weighings")} left ")
     ui.label("●".repeat(left) + "○".repeat(game.record.size), style: look.brass)
   })

@@ -414,6 +414,7 @@ test "each screen names its keys" {
   tools = "+ - = mark ! accuse ? hint Esc menu"
   naming = "+ - = mark ? hint Esc menu"
   faults = "+ heavy - light = mark ? hint Esc menu"
+  practice = "p practice from no. 1"
   after_game = "r retry n next puzzle Esc menu q quit"
   spent = "a b\r".repeat(3)
   (keys, help) = each(
@@ -427,11 +428,11 @@ test "each screen names its keys" {
     (spent, "a-l coin\n{naming}"),
     ("{spent}+a", "a-l coin Space end marking Backspace undo\n{tools}"),
     ("{spent}+a ", "a-l coin Backspace undo\n{naming}"),
-    ("!a+\r", "Enter watch the replay\n{after_game}"),
-    ("!a+\r\r", "Enter verdict\n{after_game}"),
-    ("{spent}a+\r\r", "→ forward Enter verdict\n{after_game}"),
-    ("{spent}a+\r\r ", "← back → forward Enter verdict\n{after_game}"),
-    ("{spent}a+\r\r   ", "← back Enter verdict\n{after_game}"),
+    ("!a+\r", "Enter watch the replay {practice}\n{after_game}"),
+    ("!a+\r\r", "Enter verdict {practice}\n{after_game}"),
+    ("{spent}a+\r\r", "→ forward Enter verdict {practice}\n{after_game}"),
+    ("{spent}a+\r\r ", "← back → forward Enter verdict {practice}\n{after_game}"),
+    ("{spent}a+\r\r   ", "← back Enter verdict {practice}\n{after_game}"),
     (escape, "↑ ↓ choose Enter play Esc back to the scale q quit"),
   )
   expect screen_after(keys).trim().ends_with("\n{help}")

@@ -80,12 +80,20 @@ pub fn enter_action(bench: Bench) -> Text? {
   }
 }
 
+// Names the weighing that the player would make next.
+pub fn practice_action(game: Game, shown: Size) -> Text {
+  "practice from no. {review.practice_step(game, shown) + 1}"
+}
+
 fn charge(culprit: Culprit) -> Text { "coin {coin_key(culprit.coin)} is {culprit.fault.name}" }
 
 pub fn verdict_text(game: Game, verdict: Verdict) -> Text {
   accused = charge(verdict.accused)
-  shown =
-    verdict.rebuttal else return "You win! I admit it: {accused}. Nothing else fits the record."
+  shown = verdict.rebuttal else {
+    no_star = if game.is_practice { " But practice earns no star." } else { "" }
+    return "You win! I admit it: {accused}. Nothing else fits the record.{no_star}"
+  }
+
   excuse = if verdict.accused.explains(game.record) {
     "It could have been true that {accused}, but you didn't prove it."
   } else {

@@ -1,0 +1,85 @@
+// Examples of practice, played by their keys.
+import ./balance { Weighing }
+import ./model
+import ./player { Player, backspace, escape, keys_to_accuse, right_arrow }
+import ./screen { load_of }
+
+// All three weighings are level, the second is the slip, and the answer is that e is light.
+fn lost_purse() -> Player {
+  var player = Player.at_menu()
+  _ = player.sees("2a b\r=ab c a\r=c d a\re+\r")
+  player
+}
+
+fn offer(edit player: Player, key: Str) -> Text? { Map.of_pairs(player.sees("").offers()).get(key) }
+
+fn check_practice_of_lost_purse(edit player: Player) {
+  expect offer(edit player, "p") == "practice from no. 2"
+  screen = player.sees("p")
+  expect screen.title() == "The purse: 5 coins practice 2 weighings left ●●○"
+  expect screen.balance() == Weighing { load: load_of(5, "a", "b"), tilt: :level }
+  shown = player.press("")
+  expect shown.contains(
+    "no. 1 L= R= · · · level\nno. 2 · · · · · 0 against 0\nno. 3\nmarks = = ± ± ±"
+  )
+  expect offer(edit player, "Backspace") is none and offer(edit player, "/") is none
+  expect player.press(backspace) == shown and player.press("/") == shown
+  expect player.press("c").contains("no. 2 · · L · · 1 against 0")
+}
+
+test "p at the verdict plays on from before the slip, with the marks that I had" {
+  var player = lost_purse()
+  check_practice_of_lost_purse(edit player)
+}
+
+test "p at any later step of the replay gives that same game" {
+  var player = lost_purse()
+  _ = player.press("\r" + right_arrow.repeat(each(1..=3)))
+  check_practice_of_lost_purse(edit player)
+}
+
+test "p at the start of the replay carries nothing over, so the menu has nothing to ask" {
+  var player = lost_purse()
+  expect player.press("\r").contains("p practice from no. 1")
+  expect player.sees("p").title() == "The purse: 5 coins practice 3 weighings left ●●●"
+  expect player.press("").contains("no. 1 · · · · · 0 against 0\nno. 2\nno. 3\nmarks ± ± ± ± ±")
+  expect player.sees("{escape}4").title() == "The classic dozen: 12 coins 3 weighings left ●●●"
+}
+
+test "after a guess, p brings back the marks that I accused with, but not the pans" {
+  var player = Player(:purse)
+  shown = player.press("a b\rc d+ae!a+\rp")
+  expect shown.contains("no. 2 · · · · · 0 against 0\nno. 3\nmarks + ± ± ± +")
+  expect player.press(backspace) == shown
+}
+
+test "a practice game starts with the beam at rest" {
+  var player = lost_purse()
+  _ = player.press("\r{right_arrow}p")
+  expect not player.state.is_swinging()
+}
+
+// Wins Pocket change from its start, and returns the verdict's words.
+fn win_pocket(edit player: Player) -> Text {
+  _ = player.press("a c\rb c\r")
+  culprit = model.explanations(3, player.state.bench.game.record)[0]
+  verdict = player.says("{keys_to_accuse(culprit)}\r")
+  expect verdict.starts_with("You win!")
+  verdict
+}
+
+test "a practice win earns no star, and says so" {
+  var player = Player(:pocket, (60, 22))
+  _ = player.press("!a+\rp")
+  expect win_pocket(edit player).ends_with("practice earns no star.")
+  expect not player.press(escape).contains("won")
+}
+
+test "a practice win doesn't better a star, but a retry after it does" {
+  var player = Player(:pocket)
+  for (keys, award) in [("?{backspace}", "☆"), ("{escape}\rp", "☆"), ("{escape}r", "★")] {
+    _ = player.press(keys)
+    expect win_pocket(edit player).contains("no star") == keys.ends_with("p")
+    expect player.press(escape).contains("2 weighings {award} won")
+  }
+}
