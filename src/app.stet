@@ -15,6 +15,8 @@ pub type Award = hinted | unaided
 pub type App {
   pub screen: Screen = :menu(:pocket),
   pub bench: Bench,
+  // While the bench has a practice game, the real game that it came from.
+  pub readonly original: Bench? = none,
   // The puzzle that was chosen, while the menu asks whether to abandon a game for it.
   pub readonly pending: Puzzle? = none,
   // The best win at each puzzle since the program started.
@@ -42,12 +44,18 @@ pub fn App.start(edit self, puzzle: Puzzle) {
 pub fn App.keep_game(edit self) { @pending = none }
 
 pub fn App.replace_game(edit self, puzzle: Puzzle) {
-  (@screen, @bench, @pending) = (:game, Bench.new(puzzle), none)
+  (@screen, @bench, @original, @pending) = (:game, Bench.new(puzzle), none, none)
 }
 
 // `shown` is the step of the replay that's on the screen.
 pub fn App.practice(edit self, shown: Size) {
+  if not @bench.game.is_practice { @original = @bench }
   (@screen, @bench, @frames_done) = (:game, @bench.practice(shown), swing_frames)
+}
+
+pub fn App.leave_practice(edit self) {
+  original = @original.take() else return
+  (@screen, @bench, @frames_done) = (:game, original, swing_frames)
 }
 
 // Shows the game as it stood after this many weighings, if it had that many.

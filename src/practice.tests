@@ -83,3 +83,40 @@ test "a practice win doesn't better a star, but a retry after it does" {
     expect player.press(escape).contains("2 weighings {award} won")
   }
 }
+
+test "o brings back the real game at its verdict, however many practice games lie between" {
+  var player = lost_purse()
+  (verdict, bench) = (player.press(""), copy player.state.bench)
+  _ = player.press(
+    "p+a c d\r!a+\r".repeat(each(1..=3)) + each("", "\r", "\r{right_arrow}", "\rp!a+\r")
+  )
+  expect offer(edit player, "o") == "original game"
+  expect player.press("o") == verdict and player.state.bench == bench
+  check_practice_of_lost_purse(edit player)
+}
+
+test "o does nothing after a real game, even one that followed practice" {
+  var player = lost_purse()
+  _ = player.press(each("", "p!a+\ro", "p!a+\rr!a+\r", "p{escape}1y!a+\r"))
+  shown = player.press(each("", "\r"))
+  expect offer(edit player, "o") is none and player.press("o") == shown
+}
+
+test "r and n start real games after practice" {
+  (key, title) = each(("r", "The purse: 5 coins"), ("n", "The till: 9 coins"))
+  var player = lost_purse()
+  expect player.sees("p!a+\r{each("", "\r")}{key}").title() == "{title} 3 weighings left ●●●"
+}
+
+test "before a verdict, p and o are only coins" {
+  var player = Player(:chest)
+  expect player.sees("{each("", "!a+\rp")}p o").balance().load == load_of(18, "p", "o")
+}
+
+test "the menu asks before it abandons practice, even if all its weighings were carried over" {
+  var player = lost_purse()
+  shown = player.press("p")
+  expect player.press("{escape}4").contains("Abandon your practice of The purse?")
+  expect player.press("n{escape}") == shown
+  expect player.sees("{escape}4y").title() == "The classic dozen: 12 coins 3 weighings left ●●●"
+}

@@ -111,6 +111,8 @@ fn does(action: Str, key: Str, was: App) -> Bool {
     ("watch the replay", _) => now.screen is :replay(0)
     ("back", :replay(done)) => now.screen is :replay(shown) and shown == done - 1
     ("forward", :replay(done)) => now.screen is :replay(shown) and shown == done + 1
+    ("original game", _) =>
+      now.screen is :game and now.bench == was.original and not now.bench.game.is_practice
     ("retry", _) => has_started(now, puzzle)
     ("next puzzle", _) => has_started(now, puzzle.moved(1))
     else => does_in_play(action, key, was.bench, now.bench)
@@ -188,6 +190,7 @@ table Step | keys: Text {
   verdict  | "!a+\r"
   forward  | right_arrow
   menu     | escape
+  original | "o"
   practice | "!a+\rp"
 }
 

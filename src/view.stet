@@ -124,8 +124,15 @@ fn replay_screen(edit state: App, done: Size) {
 // `shown` is the step of the replay. The verdict counts as the last one.
 fn after_game_keys(edit state: App, shown: Size) {
   puzzle = state.bench.game.puzzle
-  look.key_row([("r", "retry"), ("n", "next puzzle"), ("Esc", "menu"), ("q", "quit")])
+  look.key_row([
+    ("o", if state.original is none { none } else { "original game" }),
+    ("r", "retry"),
+    ("n", "next puzzle"),
+    ("Esc", "menu"),
+    ("q", "quit"),
+  ])
   if ui.is_pressed(:char('p')) { state.practice(shown) }
+  if ui.is_pressed(:char('o')) { state.leave_practice() }
   if ui.is_pressed(:char('r')) { state.start(puzzle) }
   if ui.is_pressed(:char('n')) { state.start(puzzle.moved(1)) }
   if ui.is_pressed(:escape) { state.open_menu() }
