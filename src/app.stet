@@ -79,6 +79,10 @@ pub fn App.confirm(edit self) {
   }
 }
 
+pub fn App.change_result(edit self) {
+  if @bench.change_result() { @frames_done = 0 }
+}
+
 pub fn App.is_swinging(self) -> Bool { @frames_done < swing_frames }
 
 pub fn App.advance_swing(edit self) { @frames_done += 1 }

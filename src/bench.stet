@@ -35,9 +35,8 @@ pub type Bench {
   past: List<Setup> = [],
 }
   // No key wins back a weighing or an accusation, or hides that a hint was used.
-  claim every method {
-    is_later(old @game, @game) and (@used_hint or not old @used_hint)
-  }
+  claim every method except [change_result] { is_later(old @game, @game) }
+  claim every method { @used_hint or not old @used_hint }
 
 fn empty_pans(puzzle: Puzzle) -> List<Place> { List.filled(puzzle.coins, Place.aside) }
 
@@ -200,6 +199,20 @@ fn Bench.weigh(edit self, roll: Roll) {
   }
 
   @marks_when_weighed.push(@marks)
+  @finish_weighing()
+}
+
+// Leaves things as if the latest weighing had just given its other result. Returns false if it has
+// none.
+pub fn Bench.change_result(edit self) -> Bool {
+  if not @game.change_result() { return false }
+  @marks = @marks_when_weighed[@game.record.size - 1]
+  @finish_weighing()
+  true
+}
+
+// Clears the pans for the next weighing, and announces the result of the latest.
+fn Bench.finish_weighing(edit self) {
   (@load, @past) = (empty_pans(@game.puzzle), [])
   @choose(:left_pan)
   @notice = :weighed(@game.record[@game.record.size - 1].tilt)

@@ -44,8 +44,8 @@ pub type Game {
     )
   }
   claim if @verdict is some(verdict) { is_just(verdict, @puzzle.coins, @record) }
-  // No result is taken back, and nothing changes after the verdict.
-  claim every method { is_later(old self, self) }
+  // No result is taken back, and nothing changes after the verdict. Practice is the exception.
+  claim every method except [change_result] { is_later(old self, self) }
 
 // Whether `game` is `before`, or carries on from it.
 pub spec fn is_later(before: Game, game: Game) -> Bool {
@@ -150,6 +150,21 @@ pub fn Game.weigh(edit self, load: [Place], roll: Roll) {
     strategy.largest_result_is_hardest(statuses, load, tilt, @puzzle.weighings - @record.size)
     suspects.is_explained(@puzzle.coins, before)
   }
+}
+
+// What the latest result could be changed to. Only practice has one, and only until its verdict.
+pub fn Game.other_result(self) -> Tilt? {
+  if not @is_practice or not @is_under_way() { return none }
+  last = @record.size - 1
+  statuses = suspects.surviving(@puzzle.coins, @record[..last])
+  opponent.other_answer(statuses, @record[last].load, @record[last].tilt)
+}
+
+// Returns false if there's no other result.
+pub fn Game.change_result(edit self) -> Bool {
+  tilt = @other_result() else return false
+  @record[@record.size - 1].tilt = tilt
+  true
 }
 
 // Ends the game.

@@ -45,6 +45,21 @@ pub fn answer(statuses: [Status], load: [Place], roll: Roll) -> Tilt {
   hardest[roll % hardest.size]
 }
 
+// The order in which practice goes round the results.
+table following(tilt: Tilt) -> Tilt {
+  :left_down  => :level
+  :level      => :right_down
+  :right_down => :left_down
+}
+
+// The next of the hardest results after `given`. It's none if there's no other.
+pub fn other_answer(statuses: [Status], load: [Place], given: Tilt) -> Tilt? {
+  require load.size == statuses.size
+
+  hardest = hardest_results(statuses, load)
+  [following(given), following(following(given))].first_where(tilt => hardest.has(tilt))
+}
+
 // How many of the die's faces give this result.
 spec fn chances(statuses: [Status], load: [Place], tilt: Tilt) -> Int {
   range_list(0, faces).count(roll => answer(statuses, load, roll) == tilt)

@@ -1,5 +1,5 @@
 // Examples of practice, played by their keys.
-import ./balance { Weighing }
+import ./balance { Tilt, Weighing }
 import ./model
 import ./player { Player, backspace, escape, keys_to_accuse, right_arrow }
 import ./screen { load_of }
@@ -119,4 +119,104 @@ test "the menu asks before it abandons practice, even if all its weighings were 
   expect player.press("{escape}4").contains("Abandon your practice of The purse?")
   expect player.press("n{escape}") == shown
   expect player.sees("{escape}4y").title() == "The classic dozen: 12 coins 3 weighings left ●●●"
+}
+
+// Presses / until the balance shows this result.
+fn stop_at(edit player: Player, tilt: Tilt) {
+  for keys in ["", "/", "/"] {
+    if player.sees(keys).balance().tilt == tilt { return }
+  }
+
+  panic("/ never gave {tilt}")
+}
+
+fn check_round(edit player: Player, tilts: [Tilt], allowance: Str) {
+  stop_at(edit player, tilts[tilts.size - 1])
+  for tilt in tilts {
+    expect offer(edit player, "/") == "other result"
+    screen = player.sees("/")
+    expect screen.balance().tilt == tilt and screen.title().contains(allowance)
+  }
+}
+
+// Practices the lost purse, goes round the results of both new weighings, and wins.
+fn won_practice() -> Player {
+  var player = lost_purse()
+  _ = player.press("pc d\r")
+  check_round(edit player, [:right_down, :left_down, :level], "1 weighing left")
+  _ = player.press("e a\r")
+  check_round(edit player, [:right_down, :left_down], "0 weighings left")
+  expect player.says("e+\r")
+    == "You win! I admit it: coin e is heavy. Nothing else fits the record. But practice earns no star."
+  player
+}
+
+test "/ goes round the tied results, and the verdict and the replay follow it" {
+  var player = won_practice()
+  screen = player.sees("\r")
+  notes = ["start", "no. 1", "no. 2", "no. 3"].map(label => screen.row(label).note)
+  expect notes == ["10 left", "6 left", "2 left", "1 left"] and screen.title().contains("practice")
+  expect player.press(right_arrow.repeat(3)).contains("p practice from no. 3")
+  expect not player.press(escape).contains("won")
+}
+
+test "the real game is as it was after practice has changed its results" {
+  var player = won_practice(), untouched = lost_purse()
+  shown = player.press("p!a+\ro")
+  expect shown.count("level") == 3 and shown.contains("e is light") and shown == untouched.press("")
+  expect player.sees("").title() == "The purse: 5 coins 0 weighings left ○○○"
+  expect player.sees("\r").row("no. 2").note == "4 left, slipped"
+  _ = player.press("\r")
+  check_practice_of_lost_purse(edit player)
+}
+
+test "/ changes a carried result, and drops what I've done since that weighing" {
+  var player = Player.at_menu(seed: each(1..=6))
+  first = player.sees("4abcd efgh\r").balance()
+  real = player.press("")
+  expect offer(edit player, "/") is none and player.press("/") == real
+
+  carried = player.sees("+i!a+\rp")
+  expect carried.balance() == first and carried.title().contains("2 weighings left")
+  expect carried.row("marks").cells[8] == "+"
+
+  changed = player.sees("b/")
+  expect (first.tilt, changed.balance().tilt) is (:left_down, :level)
+    | (:level, :right_down)
+    | (:right_down, :left_down)
+  expect changed.row("no. 2").note == "0 against 0" and changed.row("marks").cells[8] == "±"
+  expect player.sees("//").balance() == first
+  stop_at(edit player, :level)
+  expect player.press("?").contains("marks = = = = = = = = ± ± ± ±")
+}
+
+test "going all the way round leaves me just as the weighing did, with the beam swinging" {
+  var player = Player()
+  weighed = player.press("!a+\rp-k abcd efgh\r")
+  _ = player.sees(each("", "a b", "+ak", "!a+", "??", "a\r"))
+  expect player.press("///") == weighed and player.state.is_swinging()
+  expect player.press(backspace) == weighed
+}
+
+test "/ drops nothing when there's no other result, and does nothing after the verdict" {
+  var player = Player()
+  _ = player.sees("!a+\rp" + each("+a b", "a b\r+a b!c", "abcd efgh\r!a+\r", "abcd efgh\r!a+\r\r "))
+  shown = player.press("")
+  expect offer(edit player, "/") is none
+  expect player.press("/") == shown and not player.state.is_swinging()
+}
+
+test "the smallest window shows the whole title bar and every key" {
+  var player = Player.at_menu((60, 22))
+  shown = player.press("4abcd efgh\r!a+\rpa b").trim()
+  expect shown.starts_with("The classic dozen: 12 coins practice 2 weighings left ●●○\n")
+  expect shown.ends_with(
+    "\na-l coin Space switch pan Backspace undo Enter weigh\n+ - = mark ! accuse ? hint / other result Esc menu"
+  )
+  expect player.press("!a+").contains("\n+ heavy - light = mark ? hint / other result Esc menu")
+  expect player.press(" \r!a+\r\r{right_arrow}")
+    .trim()
+    .ends_with(
+      "\n← back → forward Enter verdict p practice from no. 2\no original game r retry n next puzzle Esc menu q quit"
+    )
 }

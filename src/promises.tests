@@ -65,6 +65,8 @@ fn does_in_play(action: Str, key: Str, was: Bench, now: Bench) -> Bool {
       is_tidy and was.tool is :accusing(_) and now.tool != was.tool and now.accused_coin() is none
     "undo" => now.game == was.game and now != was
     "weigh" => now.game.record.size == was.game.record.size + 1
+    "other result" => now.game.record.size == was.game.record.size
+      and now.game.record.last()?.tilt != was.game.record.last()?.tilt
     "confirm" =>
       now.game.verdict is some(verdict) and was.tool == :accusing(:ready(verdict.accused))
     "mark" => (key, now.tool) is ("+", :marking(:maybe_heavy))
@@ -190,6 +192,7 @@ table Step | keys: Text {
   verdict  | "!a+\r"
   forward  | right_arrow
   menu     | escape
+  other    | "/"
   original | "o"
   practice | "!a+\rp"
 }

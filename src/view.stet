@@ -73,11 +73,19 @@ fn play_key_rows(bench: Bench) {
     ("Backspace", words.backspace_action(bench)),
     ("Enter", words.enter_action(bench)),
   ])
+  other: Text? = if bench.game.other_result() is none { none } else { "other result" }
   if bench.accused_coin() is none {
     accuse: Text? = if bench.tool is :accusing(_) { none } else { "accuse" }
-    look.key_row([("+ - =", "mark"), ("!", accuse), ("?", "hint"), ("Esc", "menu")])
+    look.key_row([("+ - =", "mark"), ("!", accuse), ("?", "hint"), ("/", other), ("Esc", "menu")])
   } else {
-    look.key_row([("+", "heavy"), ("-", "light"), ("=", "mark"), ("?", "hint"), ("Esc", "menu")])
+    look.key_row([
+      ("+", "heavy"),
+      ("-", "light"),
+      ("=", "mark"),
+      ("?", "hint"),
+      ("/", other),
+      ("Esc", "menu"),
+    ])
   }
 }
 
@@ -194,5 +202,6 @@ fn play_keys(edit state: App) {
   if ui.is_pressed(:char('-')) { state.bench.name_fault(:light) }
   if ui.is_pressed(:char('=')) { state.bench.choose(:marking(:genuine)) }
   if ui.is_pressed(:char('?')) { state.bench.hint() }
+  if ui.is_pressed(:char('/')) { state.change_result() }
   if ui.is_pressed(:escape) { state.open_menu() }
 }
