@@ -5,7 +5,7 @@ import ./balance { Culprit, Fault, Place, Tilt, Weighing }
 import ./game { Puzzle }
 import ./look
 import ./model
-import ./player { Player, keys_to_accuse, keys_to_load, left_arrow, right_arrow }
+import ./player { Player, escape, keys_to_accuse, keys_to_load, left_arrow, right_arrow }
 import ./screen { Row, Screen, letter }
 import ./strategy
 import ./suspects { Status }
@@ -21,7 +21,12 @@ table window_size(window: Window, puzzle: Puzzle) -> (Int, Int) {
 }
 
 // A game, with the record that its player has seen.
-type Match { player: Player, puzzle: Puzzle, record: List<Weighing> = [] }
+type Match {
+  player: Player,
+  puzzle: Puzzle,
+  record: List<Weighing> = [],
+  is_practice: Bool = false,
+}
 
 fn Match.new(puzzle: Puzzle, window: Window, seed: Int) -> Match {
   Match { player: Player(puzzle, window_size(window, puzzle), seed), puzzle }
@@ -90,7 +95,8 @@ fn Match.check_title(self, screen: Screen) {
   left = @puzzle.weighings - @record.size
   allowance = "{left} weighing{if left == 1 { "" } else { "s" }} left"
   dots = "●".repeat(left) + "○".repeat(@record.size)
-  expect screen.title() == "{@puzzle.title}: {@puzzle.coins} coins {allowance} {dots}"
+  kind = if @is_practice { " practice" } else { "" }
+  expect screen.title() == "{@puzzle.title}: {@puzzle.coins} coins{kind} {allowance} {dots}"
 }
 
 // Makes a weighing, and checks the screen before and after the beam is let go.
@@ -187,10 +193,11 @@ fn Match.check_verdict(edit self, accused: Culprit) {
   expect (shown == accused) == (fitting == [accused])
   expect (shown.coin != accused.coin) == fitting.any(other => other.coin != accused.coin)
 
+  no_star = if @is_practice { " But practice earns no star." } else { "" }
   rebuttal = "I say {charge(shown)}, and that fits every result."
   expect screen.message()
     == if fitting == [accused] {
-      "You win! I admit it: {charge(accused)}. Nothing else fits the record."
+      "You win! I admit it: {charge(accused)}. Nothing else fits the record.{no_star}"
     } else if fitting.has(accused) {
       "You lose. It could have been true that {charge(accused)}, but you didn't prove it. {rebuttal}"
     } else {
@@ -418,4 +425,100 @@ test "hints are true in any game" (
   var game = Match(puzzle, window, seed), rng = random.new(seed)
   game.play(manners, edit rng)
   game.check_hints()
+}
+
+// Marks a coin, rightly or wrongly, and returns the row of marks.
+fn Match.scribble(edit self, edit rng: random.Rng) -> Row {
+  sign = ["+", "-", "="][rng.below(3)]
+  @player.sees("{sign}{letter(rng.below(@puzzle.coins))} ").row("marks")
+}
+
+// The screen of a game that's waiting for its next move.
+fn Match.check_waiting(self, screen: Screen, marks: Row) {
+  @check_title(screen)
+  @check_record(screen, @record.size + 1)
+  expect screen.row("marks") == marks and not screen.offers().has(("Backspace", "undo"))
+  if @record.last() is some(latest) { expect screen.balance() == latest }
+  if @record.size < @puzzle.weighings {
+    expect screen.row("no. {@record.size + 1}").note == "0 against 0"
+  }
+}
+
+// Presses p at the verdict, or at a step of the replay. `marks` has those of each move, including
+// the accusation.
+fn Match.check_practice(edit self, step: Int?, marks: [Row]) {
+  keys = if step is some(shown) { "\r" + right_arrow.repeat(shown) } else { "" }
+  var done = min(step else @record.size, @puzzle.weighings - 1)
+  while not is_winnable(@fitting(done).size, @puzzle.weighings - done) { done -= 1 }
+  expect @player.sees(keys).offers().has(("p", "practice from no. {done + 1}"))
+  @record.truncate(done)
+  @is_practice = true
+  @check_waiting(@player.sees("p"), marks[done])
+}
+
+// The result that / should give, if it's offered.
+fn Match.other_result(self) -> Tilt? {
+  latest = try @record.last()
+  hardest = model.hardest_results(@fitting(@record.size - 1), latest.load)
+  tied = [Tilt.left_down, :level, :right_down].filter(tilt => hardest.has(tilt))
+  if not @is_practice or tied.size == 1 { return none }
+  at = tied.find(latest.tilt) else panic("the result wasn't a hardest one")
+  tied[(at + 1) % tied.size]
+}
+
+fn Match.check_other_result(edit self, marks: [Row]) {
+  other = @other_result()
+  expect @player.sees("").offers().has(("/", "other result")) == (other is not none)
+  if other is some(tilt) {
+    @record[@record.size - 1].tilt = tilt
+    screen = @player.sees("/")
+    @check_waiting(screen, marks[@record.size - 1])
+    expect screen.message().starts_with(said(tilt))
+  } else {
+    expect @player.press("") == @player.press("/")
+  }
+}
+
+// Plays on for a while, with marks and / between the weighings. `marks` gains those of each
+// weighing, and then those that are left for the accusation.
+fn Match.play_on(edit self, edit marks: List<Row>, edit rng: random.Rng) {
+  loop {
+    for _ in 0..rng.below(3) {
+      _ = @scribble(edit rng)
+      @check_other_result(marks)
+    }
+
+    marks.push(@scribble(edit rng))
+    if @record.size == @puzzle.weighings or rng.below(6) == 0 { return }
+    @check_weighing(@next_load(if rng.below(4) == 0 { :careless } else { :sound }, edit rng))
+  }
+}
+
+test "practice after practice is true, and leaves the real game and the stars alone" (
+  puzzle: Puzzle,
+  window: Window,
+  seed: u32,
+) {
+  set_time_limit(120s)
+  var game = Match(puzzle, window, seed), rng = random.new(seed), marks = List<Row>()
+  game.play_on(edit marks, edit rng)
+  game.check_verdict(game.guess(edit rng))
+  real = copy game.player.state.bench
+  (menu, verdict) = (game.player.press(escape), game.player.press(escape))
+
+  for is_last in [false, true] {
+    step: Int? = if rng.below(2) == 0 { none } else { rng.below(game.record.size + 1) }
+    game.check_practice(step, marks)
+    marks.truncate(game.record.size)
+    game.play_on(edit marks, edit rng)
+    if is_last {
+      game.check_hints()
+      game.check_replay(game.guess(edit rng))
+    } else {
+      game.check_verdict(game.guess(edit rng))
+    }
+  }
+
+  expect game.player.press("o") == verdict and game.player.state.bench == real
+  expect game.player.press(escape) == menu
 }

@@ -1,6 +1,7 @@
 // Types into the built program, PROGRAM, on a terminal of its own, and checks what it draws.
 //
-// It plays the largest puzzle through to its replay, and declines to abandon it on the way.
+// It plays the largest puzzle through to its replay, and declines to abandon it on the way. Then
+// it practices the last weighing, and goes back to the real game.
 import exec
 import net
 import settings
@@ -39,11 +40,17 @@ fn main() {
     ("??\r??\r??\r", "0 weighings left"),
     ("a+\r", "watch the replay"),
     ("\r", "78 left"),
+    ("    ", "practice from no. 4"),
+    ("p", "other result"),
+    ("/??\r", "Which coin do you ACCUSE?"),
+    ("a+\r", "original game"),
+    ("o\r", "78 left"),
   ] {
     terminal.add(keys.bytes)
     wait_for(terminal, edit screen, text)
   }
 
+  if screen.frame(0).text().lines()[0].contains("practice") { panic("it's still practice") }
   terminal.add("q".bytes)
 
   // Read to the end, since it can't end while the terminal's buffer is full.
