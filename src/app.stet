@@ -25,6 +25,15 @@ pub type App {
   pub readonly frames_done: Int = swing_frames,
   rng: random.Rng,
 }
+  claim if @original is some(real) { not real.game.is_practice and real.game.verdict is not none }
+
+// If `before` was in practice, the stars are as they were. So is the real game that it came from,
+// unless the player has left practice.
+pub spec fn is_practice_harmless(before: App, state: App) -> Bool {
+  if not before.bench.game.is_practice { return true }
+  identical(state.awards, before.awards)
+    and (state.original == before.original or not state.bench.game.is_practice)
+}
 
 pub fn App.new(seed: Int) -> App { App { bench: Bench.new(:pocket), rng: random.new(seed) } }
 
@@ -38,6 +47,8 @@ pub fn App.start(edit self, puzzle: Puzzle) {
     @bench == Bench.new(puzzle) and @screen is :game
   }
 
+  claim is_practice_harmless(old self, self)
+
   if @bench.game.is_under_way() { @pending = puzzle } else { @replace_game(puzzle) }
 }
 
@@ -49,11 +60,15 @@ pub fn App.replace_game(edit self, puzzle: Puzzle) {
 
 // `shown` is the step of the replay that's on the screen.
 pub fn App.practice(edit self, shown: Size) {
+  claim @original == if old @bench.game.is_practice { old @original } else { some(old @bench) }
+
   if not @bench.game.is_practice { @original = @bench }
   (@screen, @bench, @frames_done) = (:game, @bench.practice(shown), swing_frames)
 }
 
 pub fn App.leave_practice(edit self) {
+  claim @bench == (old @original else old @bench) and @original is none
+
   original = @original.take() else return
   (@screen, @bench, @frames_done) = (:game, original, swing_frames)
 }

@@ -1,7 +1,7 @@
 // The player's side of one game: the coins that are waiting on the pans, and what a coin's key
 // does.
 import ./balance { Culprit, Fault, Place, Tilt, Weighing }
-import ./game { Game, Puzzle, Refusal, is_later }
+import ./game { Game, Puzzle, Refusal, has_changed_result, is_later }
 import ./opponent { Roll }
 import ./review
 import ./strategy { can_force_win, keeps_sure_win }
@@ -34,6 +34,7 @@ pub type Bench {
   // How things stood before each letter or hint since the last weighing.
   past: List<Setup> = [],
 }
+  claim @marks_when_weighed.size == @game.record.size
   // No key wins back a weighing or an accusation, or hides that a hint was used.
   claim every method except [change_result] { is_later(old @game, @game) }
   claim every method { @used_hint or not old @used_hint }
@@ -47,6 +48,17 @@ pub fn Bench.new(puzzle: Puzzle) -> Bench {
 // The practice game that's offered at step `shown` of this finished game's replay.
 pub fn Bench.practice(self, shown: Size) -> Bench {
   require @game.verdict is not none, shown <= @game.record.size
+
+  // It's a sure win, from a position that this game reached, with the weighings that were left
+  // there.
+  spec carried = result.game.record.size
+  claim result.game.is_practice
+    and result.game.verdict is none
+    and result.game.puzzle == @game.puzzle
+  claim carried == review.practice_step(@game, shown)
+    and result.game.record == @game.record[..carried]
+  claim 0 < result.game.weighings_left() == @game.puzzle.weighings - carried
+  claim can_force_win(result.game.statuses(), result.game.weighings_left())
 
   done = review.practice_step(@game, shown)
   Bench {
@@ -205,6 +217,8 @@ fn Bench.weigh(edit self, roll: Roll) {
 // Leaves things as if the latest weighing had just given its other result. Returns false if it has
 // none.
 pub fn Bench.change_result(edit self) -> Bool {
+  claim if result { has_changed_result(old @game, @game) } else { self == old self }
+
   if not @game.change_result() { return false }
   @marks = @marks_when_weighed[@game.record.size - 1]
   @finish_weighing()

@@ -1,6 +1,7 @@
 // One game, from the first weighing to the accusation.
 import ./balance { Culprit, Place, Tilt, Weighing, count_at }
 import ./opponent { Roll, is_hardest }
+import ./review
 import ./strategy { WeighingCount, can_force_win, is_fair, is_reachable }
 import ./suspects { CoinCount, Status, narrowed }
 
@@ -50,6 +51,7 @@ pub type Game {
 // Whether `game` is `before`, or carries on from it.
 pub spec fn is_later(before: Game, game: Game) -> Bool {
   game.puzzle == before.puzzle
+    and game.is_practice == before.is_practice
     and game.record.size >= before.record.size
     and game.record[..before.record.size] == before.record
     and (before.verdict is none or game == before)
@@ -72,6 +74,7 @@ spec fn is_just(verdict: Verdict, coins: Int, record: [Weighing]) -> Bool {
 
 pub fn Game.new(puzzle: Puzzle) -> Game {
   claim result.puzzle == puzzle and result.record.is_empty() and result.verdict is none
+  claim not result.is_practice
 
   // Every puzzle can be won, and needs all of its weighings for that.
   claim can_force_win(result.statuses(), puzzle.weighings)
@@ -85,6 +88,7 @@ pub fn Game.new(puzzle: Puzzle) -> Game {
 pub fn Game.practice(self, done: Size) -> Game {
   require done <= @record.size
 
+  proof review.is_reachable_after(self, done)
   Game { puzzle: @puzzle, record: copy @record[..done], is_practice: true }
 }
 
@@ -160,10 +164,50 @@ pub fn Game.other_result(self) -> Tilt? {
   opponent.other_answer(statuses, @record[last].load, @record[last].tilt)
 }
 
+// `before` was practice that had no verdict, and `game` differs from it in just the latest result.
+pub spec fn has_changed_result(before: Game, game: Game) -> Bool {
+  last = before.record.size - 1
+  before.is_practice
+    and game.is_practice
+    and before.verdict is none
+    and game.verdict is none
+    and game.puzzle == before.puzzle
+    and game.record.size == before.record.size
+    and last >= 0
+    and game.record[..last] == before.record[..last]
+    and game.record[last].load == before.record[last].load
+    and game.record[last].tilt != before.record[last].tilt
+}
+
 // Returns false if there's no other result.
 pub fn Game.change_result(edit self) -> Bool {
+  claim if result { has_changed_result(old self, self) } else { self == old self }
+
+  // Trying another result neither costs a sure win nor brings one back.
+  claim can_force_win(@statuses(), @weighings_left())
+    == can_force_win((old self).statuses(), (old self).weighings_left())
+
   tilt = @other_result() else return false
-  @record[@record.size - 1].tilt = tilt
+  last = @record.size - 1
+  spec earlier = @record[..last]
+  spec load = @record[last].load
+  spec left = @weighings_left()
+  spec statuses = suspects.surviving(@puzzle.coins, earlier)
+  proof {
+    review.is_reachable_after(self, last)
+    suspects.is_explained(@puzzle.coins, earlier)
+    suspects.one_more_weighing(@puzzle.coins, earlier, @record)
+    strategy.largest_result_is_hardest(statuses, load, @record[last].tilt, left)
+  }
+
+  @record[last].tilt = tilt
+  proof {
+    suspects.one_more_weighing(@puzzle.coins, earlier, @record)
+    strategy.stays_reachable(statuses, load, tilt)
+    strategy.largest_result_is_hardest(statuses, load, tilt, left)
+    suspects.is_explained(@puzzle.coins, @record)
+  }
+
   true
 }
 

@@ -1,7 +1,7 @@
 // The first screen: the opponent's confession, and the list of puzzles.
 import extra/term_ui as ui
 import extra/tui { Run, Style, wrap }
-import ./app { App, Award }
+import ./app { App, Award, is_practice_harmless }
 import ./drawing
 import ./game { Puzzle }
 import ./look
@@ -29,6 +29,8 @@ pub fn show(edit state: App, selected: Puzzle, columns: Size, rows: Size) {
   claim if game.record.size > 0 and game.verdict is none and state.bench != old state.bench {
     old state.pending is not none and ui.is_pressed(:char('y'), _, _) returned true
   }
+
+  claim is_practice_harmless(old state, state)
 
   has_balance = rows - rows_of_words(columns) >= drawing.min_rows
   if not has_balance { ui.spacer() }

@@ -55,6 +55,10 @@ table following(tilt: Tilt) -> Tilt {
 // The next of the hardest results after `given`. It's none if there's no other.
 pub fn other_answer(statuses: [Status], load: [Place], given: Tilt) -> Tilt? {
   require load.size == statuses.size
+  claim match result {
+    some(tilt) => tilt != given and is_hardest(statuses, load, tilt)
+    none => every tilt: Tilt { tilt == given or not is_hardest(statuses, load, tilt) }
+  }
 
   hardest = hardest_results(statuses, load)
   [following(given), following(following(given))].first_where(tilt => hardest.has(tilt))
@@ -77,6 +81,9 @@ pub proof fn ties_are_even(statuses: [Status], load: [Place], one: Tilt, other: 
   require load.size == statuses.size
   require is_hardest(statuses, load, one), is_hardest(statuses, load, other)
   claim chances(statuses, load, one) == chances(statuses, load, other)
+
+  // So any hardest result, which is all that practice can give, can come up in a real game.
+  claim chances(statuses, load, one) > 0
 
   faces_are_shared(hardest_results(statuses, load), one)
   faces_are_shared(hardest_results(statuses, load), other)

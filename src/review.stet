@@ -114,8 +114,18 @@ pub fn better_load(game: Game) -> List<Place>? {
 // The latest step, up to `shown`, at which the win was sure and a weighing was left.
 pub fn practice_step(game: Game, shown: Size) -> Size {
   require shown <= game.record.size
+  claim result <= shown and result < game.puzzle.weighings and was_sure(game, result)
+  claim every later in result + 1..shown + 1 {
+    later == game.puzzle.weighings or not was_sure(game, later)
+  }
 
+  proof starts_well(game.puzzle)
   for done in reverse 1..shown + 1 {
+    invariant every later in done..shown + 1 {
+      later == game.puzzle.weighings or not was_sure(game, later)
+    }
+
+    proof is_reachable_after(game, done)
     left = game.puzzle.weighings - done
     if left > 0 and strategy.has_sure_win(statuses_after(game, done), left) { return done }
   }

@@ -1,7 +1,7 @@
 // What holds at every step of a game, since each of its results was a hardest one.
 part of review
 
-proof fn is_reachable_after(game: Game, done: Int) {
+pub proof fn is_reachable_after(game: Game, done: Int) {
   require 0 <= done <= game.record.size
   decreases done
   claim is_reachable(position(game, done))

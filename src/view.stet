@@ -1,7 +1,7 @@
 // What the screen shows, and what each key does.
 import extra/term_ui as ui
 import extra/tui { Style }
-import ./app { App }
+import ./app { App, is_practice_harmless }
 import ./balance { Weighing }
 import ./bench { Bench }
 import ./drawing
@@ -19,6 +19,8 @@ const frame_time = 33ms
 
 // This runs again after every key or timer, so it changes the state only inside a handler.
 pub fn show(edit state: App) {
+  claim is_practice_harmless(old state, state)
+
   ui.with_size((columns, rows) => {
     needed = columns_needed(state)
     if columns >= needed and rows >= min_rows { return screen(edit state, columns, rows) }
@@ -35,6 +37,8 @@ fn columns_needed(state: App) -> Int {
 }
 
 fn screen(edit state: App, columns: Size, rows: Size) {
+  claim is_practice_harmless(old state, state)
+
   if state.is_swinging() and ui.every("swing", frame_time) { state.advance_swing() }
   if state.screen is not :menu(_) { title_bar(state.bench.game) }
   match (state.screen, state.bench.game.verdict) {
@@ -106,6 +110,8 @@ fn verdict_screen(edit state: App, verdict: Verdict) {
 }
 
 fn replay_screen(edit state: App, done: Size) {
+  claim is_practice_harmless(old state, state)
+
   game = state.bench.game
   scale(game.record[..done].last(), review.statuses_after(game, done), state.frames_done)
   ui.canvas(
@@ -131,6 +137,8 @@ fn replay_screen(edit state: App, done: Size) {
 
 // `shown` is the step of the replay. The verdict counts as the last one.
 fn after_game_keys(edit state: App, shown: Size) {
+  claim is_practice_harmless(old state, state)
+
   puzzle = state.bench.game.puzzle
   look.key_row([
     ("o", if state.original is none { none } else { "original game" }),
