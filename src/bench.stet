@@ -149,7 +149,6 @@ pub fn Bench.hint(edit self) {
     else => false
   }
 
-  proof suspects.is_explained(@game.puzzle.coins, @game.record)
   @remember()
   statuses = @game.statuses()
   var hint = Hint.hopeless

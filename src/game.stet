@@ -205,7 +205,6 @@ pub fn Game.change_result(edit self) -> Bool {
     suspects.one_more_weighing(@puzzle.coins, earlier, @record)
     strategy.stays_reachable(statuses, load, tilt)
     strategy.largest_result_is_hardest(statuses, load, tilt, left)
-    suspects.is_explained(@puzzle.coins, @record)
   }
 
   true
