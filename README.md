@@ -25,6 +25,18 @@ The two rows at the bottom of the screen say what the keys do at that moment.
 
 In the record, ▼ is a coin whose pan sank, ▲ one whose pan rose, and = one whose pan stayed level. After the verdict, Enter starts the replay, and ← and → step through it.
 
+## Practice
+After a win or a loss, press `p` at the verdict or in the replay to play on from where you slipped. Practice starts from the latest step, up to the one shown, at which your win was sure and a weighing was left. The verdict counts as the last step, and the key row names the weighing that you'd make next: "p practice from no. 2".
+
+You keep the weighings and results up to that step, and the marks that you had when you made your next move from it. You get only the weighings that were then left. The rules are those of a real game, but the title bar says "practice", and a win earns no star.
+
+| Key | When | What it does |
+|-|-|-|
+| `/` | Before a practice game's verdict | Changes the latest result to the next that tied with it for hardest, if any did: left pan sank, level, right pan sank. It costs no weighing, and drops whatever you've loaded, marked or begun to accuse since you weighed |
+| `p` | After any verdict | Practices from this game's steps |
+| `o` | After a practice game's verdict | Drops the practice, and brings back the real game at its verdict |
+| `r`, `n` | After any verdict | Starts a real game of this puzzle, or of the next |
+
 ## What's proved
 A *sure win* is defined by the game itself: only one explanation is left, or some weighing leads to a sure win whichever way the scale tips. For every puzzle and every way of playing it:
 
@@ -33,24 +45,27 @@ A *sure win* is defined by the game itself: only one explanation is left, or som
 - The opponent breaks a tie by rolling a die, and each of the tied results has the same number of its faces. Each weighing asks the random generator for a roll of the whole die, and uses it unchanged. That the generator's rolls are fair, and differ from game to game, is only tested.
 - You win exactly when what you name is the only explanation left. Otherwise the answer is a different explanation that fits the whole record, with another coin whenever one fits.
 - Every puzzle starts as a sure win, and wouldn't with one weighing fewer. You can make any weighing with even, loaded pans until the allowance is used up, and none after that. A refusal costs nothing, keeps your pans and marks, and ends any marking. Its reason is one that applies.
-- Within a game, no result or verdict is taken back, and nor is the fact that you used a hint.
+- Within a game, no result or verdict is taken back, and nor is the fact that you used a hint. The one exception is a practice game's latest result, before its verdict.
 - In the menu, a game that has a weighing and no verdict stays as it is, unless the question is open and you press `y`. That the question is shown, and what `y`, `n` and Esc then do, is only tested.
 - Confirming weighs just the coins that are on the pans, or makes just the accusation that's ready.
 - The suspects worked out for each step of the replay are exactly those that explain the record up to it. The win was sure at every step before the weighing that's blamed for a loss, and at none after it. The accusation is blamed only if the win was still sure: as a guess if several explanations were left, and as a wrong name if one was.
 - The weighing that the replay works out in place of a slip would have been accepted at that step, and would have kept the win whatever its result.
 - A hint sets the marks to what the record shows. It finds one explanation left, the win sure or the win gone only when that's so, and a weighing that it loads keeps the win.
+- Practice starts from the latest step, up to the one asked for, that had a sure win and a weighing left. It has the same record up to there, and just the weighings that were then left. That `p` asks for the step on the screen, and which marks come back, is only tested.
+- Every result in practice, even a changed one, is one that the opponent could have given in a real game. Changing a result leaves the rest of the record alone, costs no weighing, and neither loses a sure win nor brings one back. That `/` reaches every tied result, in order, is only tested.
+- Starting practice from a real game keeps that game whole, and going back restores what was kept. No key in practice changes your stars, and none changes the kept game for as long as you're practicing. That `p` and `o` do that starting and going back is only tested.
 
-Apart from that `y`, the proofs stop at the program's state: none is about which key does what, or about what's drawn or said. They cover calls that return, and don't rule out a panic.
+Apart from that `y` and what keys in practice leave alone, the proofs stop at the program's state: none is about which key does what, or about what's drawn or said. They cover calls that return, and don't rule out a panic.
 
 ## What's only tested
-- **The screen.** src/honesty.tests plays chosen and generated games by their keys, in three sizes of window, and reads the screen as a player would. It checks the balance, the record, the opponent's words, the hints, the verdict and every step of the replay against each other, and against a slow model that weighs in grams. Advice is read back from the screen and tried on that model.
+- **The screen.** src/honesty.tests plays chosen and generated games by their keys, in three sizes of window, and reads the screen as a player would. It checks the balance, the record, the opponent's words, the hints, the verdict and every step of the replay against each other, and against a slow model that weighs in grams. Advice is read back from the screen and tried on that model. It does the same for practice after practice, with marks and `/` along the way, and then checks that `o` brings back the real game.
 - **What the screen says of the keys.** src/promises.tests reads the key rows, and what the message says of letters, in each mode and after generated keys. It presses each key on a copy of the game, and checks that it does what was said.
 - **The layout.** The chains are checked to be clear of every number of coins, and in generated window sizes. The menu is checked for holes in 42 sizes.
 - **The die.** Ties are seen to go different ways within a game, between games and between runs, and each way about as often.
 - **Backspace** is tried on generated runs of letters and hints, and has to bring back each earlier screen.
 - **The other keys, the marks, the colors, the menu and its awards** have example tests.
 
-The rules are also compared with a search of every weighing for up to five coins, and a script plays the largest puzzle on a real terminal.
+The rules are also compared with a search of every weighing for up to five coins, and a script plays and practices the largest puzzle on a real terminal.
 
 ## What's checked at run time
-Indexes, arithmetic and each `require` are checked as the program runs, unless the compiler has shown them safe. So an accusation after the verdict, a replay before it, or a coin that isn't in the puzzle would panic, which undoes that key. Tests press generated keys to look for such a panic.
+Indexes, arithmetic and each `require` are checked as the program runs, unless the compiler has shown them safe. So an accusation after the verdict, a replay or practice before it, or a coin that isn't in the puzzle would panic, which undoes that key. Tests press generated keys to look for such a panic.

@@ -45,7 +45,7 @@ pub type Game {
     )
   }
   claim if @verdict is some(verdict) { is_just(verdict, @puzzle.coins, @record) }
-  // No result is taken back, and nothing changes after the verdict. Practice is the exception.
+  // No result is taken back, except the latest one in practice. Nothing changes after the verdict.
   claim every method except [change_result] { is_later(old self, self) }
 
 // Whether `game` is `before`, or carries on from it.
