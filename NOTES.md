@@ -1,20 +1,22 @@
 # Notes
 
 ## Open questions
-None.
+- Should `+` do anything when one more coin couldn't be won? The ticket asks for the same allowance, but no method is sure to find the false coin and its fault among 4 coins in 2 weighings, 13 in 3 or 40 in 4. Rule 5 and SPEC.md forbid such a game, so after 3, 12 or 39 coins `+` isn't offered and does nothing. That includes Pocket change, The classic dozen and The royal mint as listed. The other way would be to allow one more weighing there.
 
 ## Rules that must always hold
 1. The scale never lies: some false coin always explains every result so far.
 2. The scale never goes easy on me: if any honest result would spoil my sure win, I get such a result.
 3. I win exactly when the coin and fault that I name are the only explanation left.
 4. When I lose, I'm shown an explanation that fits the whole record, with another coin whenever one fits.
-5. Every puzzle can be won in the weighings allowed, and I never get more than those.
+5. Every puzzle, even with added coins, can be won in the weighings allowed, and I never get more than those.
 6. The replay tells the truth about who was still suspected, and about where my sure win slipped away.
 7. No key in the menu replaces a game that's under way until I've answered `y`.
 8. When the screen tells me what a key will do, the key does that.
 9. Every practice game starts as a sure win, from a position that I really reached, with no more weighings than I had there.
 10. Every result in a practice game, even after `/`, is one that the scale could have given in a real game.
 11. Nothing that I do in practice changes my stars or the real game that it came from.
+12. A game with added coins never earns or changes a star.
+13. Retry, practice and the replay always have just the coins of the game that they came from.
 
 ## Other rules
 - The "hardest puzzle" is the result that leaves the most explanations. Tied results are equally likely.
@@ -30,6 +32,7 @@ None.
 - A practice game starts with nothing loaded. Until I load a coin, the balance shows the last carried weighing at rest, as it does between the weighings of a real game.
 - Before a practice game's verdict, `/` goes round the results that tied for hardest in the latest weighing: left pan sank, level, right pan sank. It brings back the marks that I weighed with, and Backspace doesn't undo it.
 - After a practice game's verdict, `o` brings back the real game, at its verdict. Starting a real game, by `r`, `n` or the menu, forgets that one.
+- After practice of a game with added coins, `r` starts a real game with those coins. A win in that practice gives practice as its reason for earning no star.
 - The key rows leave out a key that would do nothing or be refused, so "Enter weigh" shows only with even, loaded pans. The menu says "Enter play" even when it will ask first.
-- The window has to be at least 60 by 22, or 77 by 22 for 39 coins. A smaller one says so, and the game waits. The menu leaves out its balance when there's no room for it.
+- The window has to be at least 60 by 22, and wider for more than 26 coins: from 61 columns for 27, to 77 for 39. A smaller one says so, and the game waits. The menu leaves out its balance when there's no room for it.
 - Quitting exits with 0, Ctrl-C with 130, and having no terminal with 1.
