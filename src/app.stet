@@ -35,7 +35,9 @@ pub spec fn is_practice_harmless(before: App, state: App) -> Bool {
     and (state.original == before.original or not state.bench.game.is_practice)
 }
 
-pub fn App.new(seed: Int) -> App { App { bench: Bench.new(:pocket), rng: random.new(seed) } }
+pub fn App.new(seed: Int) -> App {
+  App { bench: Bench.new(:pocket, Puzzle.pocket.listed_coins), rng: random.new(seed) }
+}
 
 pub fn App.open_menu(edit self) { (@screen, @pending) = (:menu(@bench.game.puzzle), none) }
 
@@ -44,7 +46,7 @@ pub fn App.start(edit self, puzzle: Puzzle) {
   claim if (old @bench).game.record.size > 0 and (old @bench).game.verdict is none {
     @bench == old @bench and @pending == puzzle
   } else {
-    @bench == Bench.new(puzzle) and @screen is :game
+    @bench == Bench.new(puzzle, puzzle.listed_coins) and @screen is :game
   }
 
   claim is_practice_harmless(old self, self)
@@ -55,7 +57,8 @@ pub fn App.start(edit self, puzzle: Puzzle) {
 pub fn App.keep_game(edit self) { @pending = none }
 
 pub fn App.replace_game(edit self, puzzle: Puzzle) {
-  (@screen, @bench, @original, @pending) = (:game, Bench.new(puzzle), none, none)
+  (@screen, @bench, @original, @pending) =
+    (:game, Bench.new(puzzle, puzzle.listed_coins), none, none)
 }
 
 // `shown` is the step of the replay that's on the screen.

@@ -5,7 +5,7 @@ import ./game { Game, Puzzle, Refusal, has_changed_result, is_later }
 import ./opponent { Roll }
 import ./review
 import ./strategy { can_force_win, keeps_sure_win }
-import ./suspects { Status, explanations }
+import ./suspects { CoinCount, Status, explanations }
 
 // What pressing a coin's key does.
 pub type Tool = left_pan | right_pan | marking(Status) | accusing(Accusation)
@@ -39,10 +39,10 @@ pub type Bench {
   claim every method except [change_result] { is_later(old @game, @game) }
   claim every method { @used_hint or not old @used_hint }
 
-fn empty_pans(puzzle: Puzzle) -> List<Place> { List.filled(puzzle.coins, Place.aside) }
+fn empty_pans(coins: CoinCount) -> List<Place> { List.filled(coins, Place.aside) }
 
-pub fn Bench.new(puzzle: Puzzle) -> Bench {
-  Bench { game: Game.new(puzzle), marks: suspects.at_start(puzzle.coins), load: empty_pans(puzzle) }
+pub fn Bench.new(puzzle: Puzzle, coins: CoinCount) -> Bench {
+  Bench { game: Game.new(puzzle, coins), marks: suspects.at_start(coins), load: empty_pans(coins) }
 }
 
 // The practice game that's offered at step `shown` of this finished game's replay.
@@ -55,6 +55,7 @@ pub fn Bench.practice(self, shown: Size) -> Bench {
   claim result.game.is_practice
     and result.game.verdict is none
     and result.game.puzzle == @game.puzzle
+    and result.game.coins == @game.coins
   claim carried == review.practice_step(@game, shown)
     and result.game.record == @game.record[..carried]
   claim 0 < result.game.weighings_left() == @game.puzzle.weighings - carried
@@ -66,7 +67,7 @@ pub fn Bench.practice(self, shown: Size) -> Bench {
     // The move from the last step was the accusation, and no mark has changed since.
     marks: if done < @game.record.size { @marks_when_weighed[done] } else { copy @marks },
     marks_when_weighed: copy @marks_when_weighed[..done],
-    load: empty_pans(@game.puzzle),
+    load: empty_pans(@game.coins),
   }
 }
 
@@ -90,7 +91,7 @@ pub fn Bench.switch_pan(edit self) {
 }
 
 pub fn Bench.touch(edit self, coin: Size) {
-  require coin < @game.puzzle.coins
+  require coin < @game.coins
 
   if @tool is not :accusing(_) { @remember() }
   @notice = none
@@ -226,7 +227,7 @@ pub fn Bench.change_result(edit self) -> Bool {
 
 // Clears the pans for the next weighing, and announces the result of the latest.
 fn Bench.finish_weighing(edit self) {
-  (@load, @past) = (empty_pans(@game.puzzle), [])
+  (@load, @past) = (empty_pans(@game.coins), [])
   @choose(:left_pan)
   @notice = :weighed(@game.record[@game.record.size - 1].tilt)
 }

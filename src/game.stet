@@ -6,19 +6,25 @@ import ./strategy { WeighingCount, can_force_win, is_fair, is_reachable }
 import ./suspects { CoinCount, Status, narrowed }
 
 // The puzzles in order. Each allows the fewest weighings that make a win certain.
-pub table Puzzle | title: Str          | coins: CoinCount | weighings: WeighingCount {
-  pocket         | "Pocket change"     | 3                | 2
-  purse          | "The purse"         | 5                | 3
-  till           | "The till"          | 9                | 3
-  dozen          | "The classic dozen" | 12               | 3
-  chest          | "The strongbox"     | 18               | 4
-  treasury       | "The treasury"      | 26               | 4
-  mint           | "The royal mint"    | 39               | 4
+pub table Puzzle | title: Str          | listed_coins: CoinCount | weighings: WeighingCount {
+  pocket         | "Pocket change"     | 3                       | 2
+  purse          | "The purse"         | 5                       | 3
+  till           | "The till"          | 9                       | 3
+  dozen          | "The classic dozen" | 12                      | 3
+  chest          | "The strongbox"     | 18                      | 4
+  treasury       | "The treasury"      | 26                      | 4
+  mint           | "The royal mint"    | 39                      | 4
 }
 
 // The puzzle this many places further down the list, which wraps around.
 pub fn Puzzle.moved(self, places: Int) -> Puzzle {
   Puzzle.all[(Int(self) + places).floor_mod(Puzzle.all.size)]
+}
+
+// Whether this puzzle can be played with this many coins: those that it lists, or as many more as
+// still leave a sure win in its weighings.
+pub fn Puzzle.allows(self, coins: Size) -> Bool {
+  @listed_coins <= coins <= (3.pow(@weighings) - 3) / 2
 }
 
 // `rebuttal` is the explanation that the opponent produced. If it had none, the player won.
@@ -28,29 +34,28 @@ pub type Refusal = game_over | no_weighings_left | empty_pans | uneven_pans
 
 pub type Game {
   pub readonly puzzle: Puzzle,
+  pub readonly coins: CoinCount,
   pub readonly record: List<Weighing> = [],
   pub readonly verdict: Verdict? = none,
   pub readonly is_practice: Bool = false,
 }
+  claim @puzzle.allows(@coins)
   claim @record.size <= @puzzle.weighings
-  claim every weighing in @record { is_fair(weighing.load, @puzzle.coins) }
+  claim every weighing in @record { is_fair(weighing.load, @coins) }
   // The scale never lies.
-  claim any culprit: Culprit { culprit.coin < @puzzle.coins and culprit.explains(@record) }
-  claim is_reachable(suspects.surviving(@puzzle.coins, @record))
+  claim any culprit: Culprit { culprit.coin < @coins and culprit.explains(@record) }
+  claim is_reachable(suspects.surviving(@coins, @record))
   claim every done in 0..@record.size {
-    is_hardest(
-      suspects.surviving(@puzzle.coins, @record[..done]),
-      @record[done].load,
-      @record[done].tilt,
-    )
+    is_hardest(suspects.surviving(@coins, @record[..done]), @record[done].load, @record[done].tilt)
   }
-  claim if @verdict is some(verdict) { is_just(verdict, @puzzle.coins, @record) }
+  claim if @verdict is some(verdict) { is_just(verdict, @coins, @record) }
   // No result is taken back, except the latest one in practice. Nothing changes after the verdict.
   claim every method except [change_result] { is_later(old self, self) }
 
 // Whether `game` is `before`, or carries on from it.
 pub spec fn is_later(before: Game, game: Game) -> Bool {
   game.puzzle == before.puzzle
+    and game.coins == before.coins
     and game.is_practice == before.is_practice
     and game.record.size >= before.record.size
     and game.record[..before.record.size] == before.record
@@ -72,16 +77,17 @@ spec fn is_just(verdict: Verdict, coins: Int, record: [Weighing]) -> Bool {
     }
 }
 
-pub fn Game.new(puzzle: Puzzle) -> Game {
+pub fn Game.new(puzzle: Puzzle, coins: CoinCount) -> Game {
+  require puzzle.allows(coins)
   claim result.puzzle == puzzle and result.record.is_empty() and result.verdict is none
-  claim not result.is_practice
+  claim result.coins == coins and not result.is_practice
 
   // Every puzzle can be won, and needs all of its weighings for that.
   claim can_force_win(result.statuses(), puzzle.weighings)
   claim not can_force_win(result.statuses(), puzzle.weighings - 1)
 
-  proof starts_well(puzzle)
-  Game { puzzle }
+  proof starts_well(puzzle, coins)
+  Game { puzzle, coins }
 }
 
 // A practice game that carries over this one's first `done` weighings.
@@ -89,7 +95,7 @@ pub fn Game.practice(self, done: Size) -> Game {
   require done <= @record.size
 
   proof review.is_reachable_after(self, done)
-  Game { puzzle: @puzzle, record: copy @record[..done], is_practice: true }
+  Game { puzzle: @puzzle, coins: @coins, record: copy @record[..done], is_practice: true }
 }
 
 pub fn Game.weighings_left(self) -> WeighingCount {
@@ -98,7 +104,7 @@ pub fn Game.weighings_left(self) -> WeighingCount {
   @puzzle.weighings - @record.size
 }
 
-pub fn Game.statuses(self) -> List<Status> { suspects.surviving(@puzzle.coins, @record) }
+pub fn Game.statuses(self) -> List<Status> { suspects.surviving(@coins, @record) }
 
 // Whether there's anything to lose by starting another game.
 pub fn Game.is_under_way(self) -> Bool { not @record.is_empty() and @verdict is none }
@@ -122,11 +128,11 @@ pub fn Game.refusal(self, load: [Place]) -> Refusal? {
 
 // `roll` breaks ties among the opponent's best answers.
 pub fn Game.weigh(edit self, load: [Place], roll: Roll) {
-  require load.size == @puzzle.coins
+  require load.size == @coins
   claim succeeds
     == (old @verdict is none
       and (old @record).size < @puzzle.weighings
-      and is_fair(load, @puzzle.coins)
+      and is_fair(load, @coins)
       and load.has(:left))
   claim @puzzle == old @puzzle and @verdict == old @verdict
   claim if fails { @record == old @record }
@@ -149,10 +155,10 @@ pub fn Game.weigh(edit self, load: [Place], roll: Roll) {
   spec before = @record
   @record.push(Weighing { load: copy load, tilt })
   proof {
-    suspects.one_more_weighing(@puzzle.coins, before, @record)
+    suspects.one_more_weighing(@coins, before, @record)
     strategy.stays_reachable(statuses, load, tilt)
     strategy.largest_result_is_hardest(statuses, load, tilt, @puzzle.weighings - @record.size)
-    suspects.is_explained(@puzzle.coins, before)
+    suspects.is_explained(@coins, before)
   }
 }
 
@@ -160,7 +166,7 @@ pub fn Game.weigh(edit self, load: [Place], roll: Roll) {
 pub fn Game.other_result(self) -> Tilt? {
   if not @is_practice or not @is_under_way() { return none }
   last = @record.size - 1
-  statuses = suspects.surviving(@puzzle.coins, @record[..last])
+  statuses = suspects.surviving(@coins, @record[..last])
   opponent.other_answer(statuses, @record[last].load, @record[last].tilt)
 }
 
@@ -172,6 +178,7 @@ pub spec fn has_changed_result(before: Game, game: Game) -> Bool {
     and before.verdict is none
     and game.verdict is none
     and game.puzzle == before.puzzle
+    and game.coins == before.coins
     and game.record.size == before.record.size
     and last >= 0
     and game.record[..last] == before.record[..last]
@@ -192,17 +199,17 @@ pub fn Game.change_result(edit self) -> Bool {
   spec earlier = @record[..last]
   spec load = @record[last].load
   spec left = @weighings_left()
-  spec statuses = suspects.surviving(@puzzle.coins, earlier)
+  spec statuses = suspects.surviving(@coins, earlier)
   proof {
     review.is_reachable_after(self, last)
-    suspects.is_explained(@puzzle.coins, earlier)
-    suspects.one_more_weighing(@puzzle.coins, earlier, @record)
+    suspects.is_explained(@coins, earlier)
+    suspects.one_more_weighing(@coins, earlier, @record)
     strategy.largest_result_is_hardest(statuses, load, @record[last].tilt, left)
   }
 
   @record[last].tilt = tilt
   proof {
-    suspects.one_more_weighing(@puzzle.coins, earlier, @record)
+    suspects.one_more_weighing(@coins, earlier, @record)
     strategy.stays_reachable(statuses, load, tilt)
     strategy.largest_result_is_hardest(statuses, load, tilt, left)
   }
@@ -212,29 +219,31 @@ pub fn Game.change_result(edit self) -> Bool {
 
 // Ends the game.
 pub fn Game.accuse(edit self, accused: Culprit) {
-  require @verdict is none, accused.coin < @puzzle.coins
+  require @verdict is none, accused.coin < @coins
   claim @puzzle == old @puzzle and @record == old @record and @verdict?.accused == accused
   claim @is_won()
     == (accused.explains(@record) and every other: Culprit {
-      if other.explains(@record) and other.coin < @puzzle.coins { other == accused }
+      if other.explains(@record) and other.coin < @coins { other == accused }
     })
 
   claim if @verdict?.rebuttal is some(shown) {
-    shown != accused and shown.coin < @puzzle.coins and shown.explains(@record)
+    shown != accused and shown.coin < @coins and shown.explains(@record)
   }
 
   // The accused coin is shown with its other fault only when no other coin fits.
   claim if @verdict?.rebuttal?.coin == accused.coin {
     every other: Culprit {
-      if other.explains(@record) and other.coin < @puzzle.coins { other.coin == accused.coin }
+      if other.explains(@record) and other.coin < @coins { other.coin == accused.coin }
     }
   }
 
   @verdict = Verdict { accused, rebuttal: opponent.rebuttal(@statuses(), accused) }
 }
 
-pub proof fn starts_well(puzzle: Puzzle) {
-  spec statuses = suspects.surviving(puzzle.coins, [])
+pub proof fn starts_well(puzzle: Puzzle, coins: CoinCount) {
+  require puzzle.allows(coins)
+
+  spec statuses = suspects.surviving(coins, [])
   claim is_reachable(statuses) and can_force_win(statuses, puzzle.weighings)
   claim not can_force_win(statuses, puzzle.weighings - 1)
   claim Culprit { coin: 0, fault: :heavy }.explains([])

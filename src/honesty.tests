@@ -8,7 +8,7 @@ import ./model
 import ./player { Player, escape, keys_to_accuse, keys_to_load, left_arrow, right_arrow }
 import ./screen { Row, Screen, letter }
 import ./strategy
-import ./suspects { Status }
+import ./suspects { CoinCount, Status }
 
 // The smallest window, the usual one and a large one, which space the record's columns differently.
 type Window = smallest | usual | large
@@ -24,24 +24,27 @@ table window_size(window: Window, puzzle: Puzzle) -> (Int, Int) {
 type Match {
   player: Player,
   puzzle: Puzzle,
+  coins: CoinCount,
   record: List<Weighing> = [],
   is_practice: Bool = false,
 }
 
 fn Match.new(puzzle: Puzzle, window: Window, seed: Int) -> Match {
-  Match { player: Player(puzzle, window_size(window, puzzle), seed), puzzle }
+  Match {
+    player: Player(puzzle, window_size(window, puzzle), seed),
+    puzzle,
+    coins: puzzle.listed_coins,
+  }
 }
 
 // The explanations that fit the first `done` results.
-fn Match.fitting(self, done: Int) -> List<Culprit> {
-  model.explanations(@puzzle.coins, @record[..done])
-}
+fn Match.fitting(self, done: Int) -> List<Culprit> { model.explanations(@coins, @record[..done]) }
 
 // A sound weighing keeps a sure win. A timid one is a coin against a coin, and seldom does.
 type Manner = sound | timid | careless
 
 fn Match.next_load(self, manner: Manner, edit rng: random.Rng) -> List<Place> {
-  coins = @puzzle.coins
+  coins = @coins
   best = strategy.best_load(suspects.surviving(coins, @record))
   if manner is :sound and best.has(:left) { return best }
   pan = if manner is :careless { 1 + rng.below(coins / 2) } else { 1 }
@@ -87,7 +90,7 @@ fn Match.check_record(self, screen: Screen, first_empty: Int) {
   }
 
   for index in first_empty..@puzzle.weighings {
-    expect screen.row("no. {index + 1}") == Row { cells: List.filled(@puzzle.coins, ""), note: "" }
+    expect screen.row("no. {index + 1}") == Row { cells: List.filled(@coins, ""), note: "" }
   }
 }
 
@@ -96,7 +99,7 @@ fn Match.check_title(self, screen: Screen) {
   allowance = "{left} weighing{if left == 1 { "" } else { "s" }} left"
   dots = "●".repeat(left) + "○".repeat(@record.size)
   kind = if @is_practice { " practice" } else { "" }
-  expect screen.title() == "{@puzzle.title}: {@puzzle.coins} coins{kind} {allowance} {dots}"
+  expect screen.title() == "{@puzzle.title}: {@coins} coins{kind} {allowance} {dots}"
 }
 
 // Makes a weighing, and checks the screen before and after the beam is let go.
@@ -167,7 +170,7 @@ table status_for(may_be_heavy: Bool, may_be_light: Bool) -> Status {
 fn Match.statuses(self, done: Int) -> List<Status> {
   fitting = @fitting(done)
   List.filled_by(
-    @puzzle.coins,
+    @coins,
     coin => status_for(
       fitting.has(Culprit { coin, fault: :heavy }),
       fitting.has(Culprit { coin, fault: :light }),
@@ -216,7 +219,7 @@ fn Match.check_verdict(edit self, accused: Culprit) {
 // After the game, the balance shows weighing number `done`, with its coins colored by what was
 // known.
 fn Match.check_balance(self, screen: Screen, done: Int) {
-  empty = Weighing { load: List.filled(@puzzle.coins, Place.aside), tilt: :level }
+  empty = Weighing { load: List.filled(@coins, Place.aside), tilt: :level }
   expect screen.balance() == (@record[..done].last() else empty)
   statuses = @statuses(done)
   for coin, style in screen.piled_styles() { expect style == look.coin_style(statuses[coin]) }
@@ -273,7 +276,7 @@ fn Match.check_keeps_win(self, load: [Place], done: Int) {
 fn Match.check_advice(self, advice: Str, done: Int) {
   ["Weighing", left, "against", right, "would", "have", "kept", "it."] =
     advice.words().list() else panic("this isn't advice: {advice}")
-  load = screen.load_of(@puzzle.coins, left, right)
+  load = screen.load_of(@coins, left, right)
   expect keys_to_load(load) == "{left} {right}"
   @check_keeps_win(load, done)
 }
@@ -430,7 +433,7 @@ test "hints are true in any game" (
 // Marks a coin, rightly or wrongly, and returns the row of marks.
 fn Match.scribble(edit self, edit rng: random.Rng) -> Row {
   sign = ["+", "-", "="][rng.below(3)]
-  @player.sees("{sign}{letter(rng.below(@puzzle.coins))} ").row("marks")
+  @player.sees("{sign}{letter(rng.below(@coins))} ").row("marks")
 }
 
 // The screen of a game that's waiting for its next move.

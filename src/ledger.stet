@@ -119,15 +119,13 @@ fn put_marks(edit frame: Frame, grid: Grid, row: Int, bench: Bench) {
   )
 }
 
-pub fn min_columns(game: Game) -> Int {
-  Grid { left: 0, pitch: 1, coins: game.puzzle.coins }.width()
-}
+pub fn min_columns(game: Game) -> Int { Grid { left: 0, pitch: 1, coins: game.coins }.width() }
 
 pub fn height(game: Game) -> Size { game.puzzle.weighings + 2 }
 
 pub fn draw_play(edit frame: Frame, bench: Bench) {
   (game, load) = (bench.game, bench.load)
-  grid = Grid.fitting(frame.columns, game.puzzle.coins)
+  grid = Grid.fitting(frame.columns, game.coins)
   put_coins(edit frame, grid, load, bench.marks, bench.accused_coin())
   put_record(edit frame, grid, game)
   if game.weighings_left() > 0 { put_load(edit frame, grid, game.record.size + 1, load) }
@@ -138,14 +136,8 @@ pub fn draw_play(edit frame: Frame, bench: Bench) {
 // it.
 pub fn draw_verdict(edit frame: Frame, game: Game, verdict: Verdict) {
   culprit = verdict.rebuttal else verdict.accused
-  grid = Grid.fitting(frame.columns, game.puzzle.coins)
-  put_coins(
-    edit frame,
-    grid,
-    List.filled(game.puzzle.coins, Place.aside),
-    game.statuses(),
-    culprit.coin,
-  )
+  grid = Grid.fitting(frame.columns, game.coins)
+  put_coins(edit frame, grid, List.filled(game.coins, Place.aside), game.statuses(), culprit.coin)
   put_record(edit frame, grid, game)
   put_culprit(edit frame, grid, game.puzzle.weighings + 1, culprit)
 }
@@ -169,11 +161,11 @@ table slip_note(slip: Slip) -> Str {
 
 // A row of surviving suspects for the start and for each weighing, with row `current` picked out.
 pub fn draw_replay(edit frame: Frame, game: Game, current: Size) {
-  grid = Grid.fitting(frame.columns, game.puzzle.coins)
+  grid = Grid.fitting(frame.columns, game.coins)
   put_coins(
     edit frame,
     grid,
-    List.filled(game.puzzle.coins, Place.aside),
+    List.filled(game.coins, Place.aside),
     review.statuses_after(game, current),
   )
   slip = review.slip(game)

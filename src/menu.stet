@@ -87,7 +87,7 @@ fn offer_puzzles(edit state: App, selected: Puzzle) {
 }
 
 fn puzzle_row(puzzle: Puzzle, is_selected: Bool, award: Award?) {
-  coins = "{puzzle.coins}".pad_start(2)
+  coins = "{puzzle.listed_coins}".pad_start(2)
   ui.styled_text(
     [
       Run {

@@ -81,7 +81,7 @@ fn does_in_play(action: Str, key: Str, was: Bench, now: Bench) -> Bool {
 }
 
 fn has_started(state: App, puzzle: Puzzle) -> Bool {
-  state.screen is :game and state.bench == Bench.new(puzzle)
+  state.screen is :game and state.bench == Bench.new(puzzle, puzzle.listed_coins)
 }
 
 // Whether pressing this key does what these words say.
@@ -128,7 +128,7 @@ fn check_promises(edit player: Player, keys: Str) {
   var broken = List<Text>()
   for (names, action) in screen.offers() {
     if action == "coin" {
-      last = player.state.bench.game.puzzle.coins - 1
+      last = player.state.bench.game.coins - 1
       expect names == "a-{letter(last)}"
       expect letter_effect(player.state, 0) == letter_effect(player.state, last)
       continue

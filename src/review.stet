@@ -19,18 +19,18 @@ pub fn Slip.step(self, game: Game) -> Size {
 // The suspects as they stood after the first `done` weighings.
 pub fn statuses_after(game: Game, done: Size) -> List<Status> {
   require done <= game.record.size
-  claim result.size == game.puzzle.coins
-  claim every coin in 0..game.puzzle.coins {
+  claim result.size == game.coins
+  claim every coin in 0..game.coins {
     every fault: Fault {
       result[coin].allows(fault) == Culprit { coin, fault }.explains(game.record[..done])
     }
   }
 
-  suspects.surviving(game.puzzle.coins, game.record[..done])
+  suspects.surviving(game.coins, game.record[..done])
 }
 
 spec fn position(game: Game, done: Int) -> [Status] {
-  suspects.surviving(game.puzzle.coins, game.record[..done])
+  suspects.surviving(game.coins, game.record[..done])
 }
 
 spec fn was_sure(game: Game, done: Int) -> Bool {
@@ -50,7 +50,7 @@ pub fn slip(game: Game) -> Slip? {
   claim if result is some(:early_guess) { suspects.explanations(game.statuses()) > 1 }
 
   if game.is_won() { return none }
-  proof starts_well(game.puzzle)
+  proof starts_well(game.puzzle, game.coins)
   for done in 0..game.record.size {
     // The win has been sure up to here, so the first weighing that fails the test gave it up.
     invariant was_sure(game, done)
@@ -61,7 +61,7 @@ pub fn slip(game: Game) -> Slip? {
     }
   }
 
-  proof suspects.is_explained(game.puzzle.coins, game.record)
+  proof suspects.is_explained(game.coins, game.record)
   if suspects.count(game.statuses()) == 1 { :wrong_name } else { :early_guess }
 }
 
@@ -75,7 +75,7 @@ pub proof fn slip_divides_the_game(game: Game, done: Size) {
     if done <= at { was_sure_earlier(game, done, at) } else { was_sure_earlier(game, at + 1, done) }
   } else {
     if game.verdict is some(verdict) and game.is_won() {
-      suspects.only_explanation(game.puzzle.coins, game.record, verdict.accused)
+      suspects.only_explanation(game.coins, game.record, verdict.accused)
     }
 
     was_sure_earlier(game, done, game.record.size)
@@ -119,7 +119,7 @@ pub fn practice_step(game: Game, shown: Size) -> Size {
     later == game.puzzle.weighings or not was_sure(game, later)
   }
 
-  proof starts_well(game.puzzle)
+  proof starts_well(game.puzzle, game.coins)
   for done in reverse 1..shown + 1 {
     invariant every later in done..shown + 1 {
       later == game.puzzle.weighings or not was_sure(game, later)

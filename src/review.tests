@@ -6,7 +6,7 @@ import ./opponent
 import ./strategy
 
 fn after_best_loads(puzzle: Puzzle, weighings: Int) -> Game {
-  var game = Game.new(puzzle)
+  var game = Game.new(puzzle, puzzle.listed_coins)
   for _ in 0..weighings { game.weigh(strategy.best_load(game.statuses()), 0) }
   game
 }
@@ -34,17 +34,18 @@ test "after perfect weighings, only the name can be wrong" {
 }
 
 test "the slip is the first weighing after which a search finds no win" (seed: u32) {
-  var rng = random.new(seed), game = Game.new(each(Puzzle.pocket, Puzzle.purse))
-  loads = model.all_loads(game.puzzle.coins)
+  puzzle = each(Puzzle.pocket, Puzzle.purse)
+  var rng = random.new(seed), game = Game.new(puzzle, puzzle.listed_coins)
+  loads = model.all_loads(game.coins)
   var first_loss: Size? = none
   for done in 0..game.puzzle.weighings {
     game.weigh(loads[rng.below(loads.size)], rng.below(opponent.faces))
-    culprits = model.explanations(game.puzzle.coins, game.record)
+    culprits = model.explanations(game.coins, game.record)
     if first_loss is none and not model.can_win(culprits, loads, game.weighings_left()) {
       first_loss = done
     }
   }
 
-  game.accuse(model.explanations(game.puzzle.coins, game.record)[0])
+  game.accuse(model.explanations(game.coins, game.record)[0])
   expect slip(game) == first_loss.map(done => Slip.weighing(done))
 }

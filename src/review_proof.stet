@@ -7,11 +7,11 @@ pub proof fn is_reachable_after(game: Game, done: Int) {
   claim is_reachable(position(game, done))
 
   if done == 0 {
-    starts_well(game.puzzle)  // The opening is the base case.
+    starts_well(game.puzzle, game.coins)  // The opening is the base case.
   } else {
     is_reachable_after(game, done - 1)
     weighing = game.record[done - 1]
-    suspects.one_more_weighing(game.puzzle.coins, game.record[..done - 1], game.record[..done])
+    suspects.one_more_weighing(game.coins, game.record[..done - 1], game.record[..done])
     strategy.stays_reachable(position(game, done - 1), weighing.load, weighing.tilt)
   }
 }
@@ -28,7 +28,7 @@ proof fn weighing_decides(game: Game, done: Int) {
 
   weighing = game.record[done]
   is_reachable_after(game, done)
-  suspects.one_more_weighing(game.puzzle.coins, game.record[..done], game.record[..done + 1])
+  suspects.one_more_weighing(game.coins, game.record[..done], game.record[..done + 1])
   strategy.hardest_result_decides(
     statuses,
     weighing.load,

@@ -72,7 +72,7 @@ fn play_screen(edit state: App) {
 
 fn play_key_rows(bench: Bench) {
   look.key_row([
-    (look.coin_key_range(bench.game.puzzle.coins), "coin"),
+    (look.coin_key_range(bench.game.coins), "coin"),
     ("Space", words.space_action(bench)),
     ("Backspace", words.backspace_action(bench)),
     ("Enter", words.enter_action(bench)),
@@ -181,7 +181,7 @@ fn message(text: Str, style: Style) {
 fn title_bar(game: Game) {
   left = game.weighings_left()
   ui.row(padding: (1, 0), () => {
-    ui.label("{game.puzzle.title}: {game.puzzle.coins} coins", style: look.strong)
+    ui.label("{game.puzzle.title}: {game.coins} coins", style: look.strong)
     ui.spacer()
     if game.is_practice {
       ui.label("practice", style: Style { ..look.brass, reverse: true })
@@ -194,7 +194,7 @@ fn title_bar(game: Game) {
 }
 
 fn play_keys(edit state: App) {
-  for coin in 0..state.bench.game.puzzle.coins {
+  for coin in 0..state.bench.game.coins {
     if ui.is_pressed(:char(look.coin_key(coin))) { state.bench.touch(coin) }
   }
 

@@ -123,7 +123,7 @@ const solving_three = "a c\rb c\r"
 // The keys that name the first explanation that fits the record.
 fn Player.deduction(self) -> Text {
   game = @state.bench.game
-  culprit = model.explanations(game.puzzle.coins, game.record)[0]
+  culprit = model.explanations(game.coins, game.record)[0]
   "{look.coin_key(culprit.coin)}{if culprit.fault is :heavy { "+" } else { "-" }}\r"
 }
 
@@ -269,7 +269,10 @@ test "the menu shows the best win at each puzzle" {
 }
 
 test "no keys can break the screen or cut off its words" (puzzle: Puzzle, choices: List<u8>) {
-  var player = Player(puzzle, (max(min_columns, ledger.min_columns(Game.new(puzzle))), min_rows))
+  var player = Player(
+    puzzle,
+    (max(min_columns, ledger.min_columns(Game.new(puzzle, puzzle.listed_coins))), min_rows),
+  )
   _ = player.frame()
   for choice in choices.first_items(60) {
     events = player.session.active_events()
