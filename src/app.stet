@@ -4,6 +4,7 @@ import ./bench { Bench }
 import ./drawing { swing_frames }
 import ./game { Puzzle }
 import ./opponent
+import ./suspects { CoinCount }
 
 pub type Screen =
   | menu(Puzzle)  // the one that's selected
@@ -51,14 +52,23 @@ pub fn App.start(edit self, puzzle: Puzzle) {
 
   claim is_practice_harmless(old self, self)
 
-  if @bench.game.is_under_way() { @pending = puzzle } else { @replace_game(puzzle) }
+  if @bench.game.is_under_way() {
+    @pending = puzzle
+  } else {
+    @replace_game(puzzle, puzzle.listed_coins)
+  }
 }
 
 pub fn App.keep_game(edit self) { @pending = none }
 
-pub fn App.replace_game(edit self, puzzle: Puzzle) {
-  (@screen, @bench, @original, @pending) =
-    (:game, Bench.new(puzzle, puzzle.listed_coins), none, none)
+pub fn App.replace_game(edit self, puzzle: Puzzle, coins: CoinCount) {
+  (@screen, @bench, @original, @pending) = (:game, Bench.new(puzzle, coins), none, none)
+}
+
+pub fn App.retry(edit self) { @replace_game(@bench.game.puzzle, @bench.game.coins) }
+
+pub fn App.add_coin(edit self) {
+  if @bench.game.can_add_coin() { @replace_game(@bench.game.puzzle, @bench.game.coins + 1) }
 }
 
 // `shown` is the step of the replay that's on the screen.
@@ -91,8 +101,9 @@ pub fn App.confirm(edit self) {
   weighed = @bench.game.record.size
   @bench.confirm(@rng.below(opponent.faces))
   if @bench.game.record.size > weighed { @frames_done = 0 }
+  if @bench.game.is_practice or @bench.game.has_added_coins() { return }
   puzzle = @bench.game.puzzle
-  if @bench.game.is_won() and not @bench.game.is_practice and @awards.get(puzzle) != :unaided {
+  if @bench.game.is_won() and @awards.get(puzzle) != :unaided {
     @awards[puzzle] = if @bench.used_hint { :hinted } else { :unaided }
   }
 }

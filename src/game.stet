@@ -111,6 +111,13 @@ pub fn Game.is_under_way(self) -> Bool { not @record.is_empty() and @verdict is 
 
 pub fn Game.is_won(self) -> Bool { @verdict is some(verdict) and verdict.rebuttal is none }
 
+pub fn Game.has_added_coins(self) -> Bool { @coins > @puzzle.listed_coins }
+
+// Whether a game with one more coin may follow this one.
+pub fn Game.can_add_coin(self) -> Bool {
+  @verdict is not none and not @is_practice and @puzzle.allows(@coins + 1)
+}
+
 pub fn Game.refusal(self, load: [Place]) -> Refusal? {
   claim match result {
     some(:game_over) => @verdict is not none

@@ -11,7 +11,7 @@ pub fn coin_key(coin: Size) -> Char { Char(coin_keys[coin]) }
 
 pub fn coin_key_range(coins: Size) -> Text {
   last = coin_key(coins - 1)
-  if last is 'a'..='z' { "a-{last}" } else { "a-z A-{last}" }
+  if last is 'a'..='z' { "a-{last}" } else if last == 'A' { "a-z A" } else { "a-z A-{last}" }
 }
 
 pub const plain = Style {}

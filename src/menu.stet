@@ -67,7 +67,7 @@ fn ask_to_abandon(edit state: App, chosen: Puzzle) {
   kind = if game.is_practice { "practice" } else { "game" }
   ui.label("Abandon your {kind} of {game.puzzle.title}?", style: look.alarm, align: :center)
   look.key_row([("y", "start {chosen.title}"), ("n Esc", "keep my game")])
-  if ui.is_pressed(:char('y')) { state.replace_game(chosen) }
+  if ui.is_pressed(:char('y')) { state.replace_game(chosen, chosen.listed_coins) }
   if ui.is_pressed(:char('n')) or ui.is_pressed(:escape) { state.keep_game() }
 }
 

@@ -14,6 +14,11 @@ pub const down_arrow = "\x1b[B"
 pub const left_arrow = "\x1b[D"
 pub const right_arrow = "\x1b[C"
 
+// The record has a column for each coin, a gap after every three, and 25 columns of words.
+pub fn smallest_window(coins: Size) -> (Int, Int) { (max(60, coins + coins / 3 + 25), 22) }
+
+pub fn keys_to_add_coins(added: Size) -> Text { "!a+\r+".repeat(added) }
+
 pub type Player { pub state: App, pub session: ui.Session }
 
 pub fn Player.at_menu(size: (Int, Int) = (80, 24), seed: Int = 1) -> Player {

@@ -5,14 +5,21 @@ import ./app { App }
 import ./balance { Culprit, Fault }
 import ./bench { Bench }
 import ./game { Puzzle }
-import ./player { Player, backspace, down_arrow, escape, left_arrow, right_arrow, up_arrow }
+import ./player {
+  Player, backspace, down_arrow, escape, left_arrow, right_arrow, smallest_window, up_arrow,
+}
 import ./screen { letter }
 
 // The smallest window, in which the words are likeliest to be cut off.
 const window = (60, 22)
 
+// An added coin may need a wider one.
+fn window_for(state: App) -> (Int, Int) {
+  if state.screen is :menu(_) { window } else { smallest_window(state.bench.game.coins) }
+}
+
 fn after(state: App, keys: Str) -> Player {
-  var player = Player { state, session: ui.Session.new(window) }
+  var player = Player { state, session: ui.Session.new(window_for(state)) }
   _ = player.sees(keys)
   player
 }
@@ -80,8 +87,8 @@ fn does_in_play(action: Str, key: Str, was: Bench, now: Bench) -> Bool {
   }
 }
 
-fn has_started(state: App, puzzle: Puzzle) -> Bool {
-  state.screen is :game and state.bench == Bench.new(puzzle, puzzle.listed_coins)
+fn has_started(state: App, puzzle: Puzzle, coins: Int? = none) -> Bool {
+  state.screen is :game and state.bench == Bench.new(puzzle, coins else puzzle.listed_coins)
 }
 
 // Whether pressing this key does what these words say.
@@ -115,21 +122,32 @@ fn does(action: Str, key: Str, was: App) -> Bool {
     ("forward", :replay(done)) => now.screen is :replay(shown) and shown == done + 1
     ("original game", _) =>
       now.screen is :game and now.bench == was.original and not now.bench.game.is_practice
-    ("retry", _) => has_started(now, puzzle)
+    ("retry", _) => has_started(now, puzzle, was.bench.game.coins)
+    ("one more coin", _) => has_started(now, puzzle, was.bench.game.coins + 1)
     ("next puzzle", _) => has_started(now, puzzle.moved(1))
     else => does_in_play(action, key, was.bench, now.bench)
   }
 }
 
 fn check_promises(edit player: Player, keys: Str) {
-  screen = player.sees(keys)
+  _ = player.press(keys)
+  player.session.resize(window_for(player.state))
+  screen = player.sees("")
   check_message(player.state, screen.message())
   expect not screen.offers().is_empty() and not player.press("").contains("…")
   var broken = List<Text>()
   for (names, action) in screen.offers() {
     if action == "coin" {
       last = player.state.bench.game.coins - 1
-      expect names == "a-{letter(last)}"
+      expect names
+        == if last < 26 {
+          "a-{letter(last)}"
+        } else if last == 26 {
+          "a-z A"
+        } else {
+          "a-z A-{letter(last)}"
+        }
+
       expect letter_effect(player.state, 0) == letter_effect(player.state, last)
       continue
     }
@@ -195,6 +213,7 @@ table Step | keys: Text {
   other    | "/"
   original | "o"
   practice | "!a+\rp"
+  one_more | "!a+\r+"
 }
 
 test "the screen's promises are kept after any keys" (is_large: Bool, steps: List<Step>) {

@@ -143,13 +143,15 @@ fn after_game_keys(edit state: App, shown: Size) {
   look.key_row([
     ("o", if state.original is none { none } else { "original game" }),
     ("r", "retry"),
+    ("+", if state.bench.game.can_add_coin() { "one more coin" } else { none }),
     ("n", "next puzzle"),
     ("Esc", "menu"),
     ("q", "quit"),
   ])
   if ui.is_pressed(:char('p')) { state.practice(shown) }
   if ui.is_pressed(:char('o')) { state.leave_practice() }
-  if ui.is_pressed(:char('r')) { state.start(puzzle) }
+  if ui.is_pressed(:char('r')) { state.retry() }
+  if ui.is_pressed(:char('+')) { state.add_coin() }
   if ui.is_pressed(:char('n')) { state.start(puzzle.moved(1)) }
   if ui.is_pressed(:escape) { state.open_menu() }
   if ui.is_pressed(:char('q')) { ui.quit() }

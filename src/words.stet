@@ -87,12 +87,15 @@ pub fn practice_action(game: Game, shown: Size) -> Text {
 
 fn charge(culprit: Culprit) -> Text { "coin {coin_key(culprit.coin)} is {culprit.fault.name}" }
 
+fn no_star_text(game: Game) -> Text {
+  if game.is_practice { return " But practice earns no star." }
+  if game.has_added_coins() { " But a game with added coins earns no star." } else { "" }
+}
+
 pub fn verdict_text(game: Game, verdict: Verdict) -> Text {
   accused = charge(verdict.accused)
-  shown = verdict.rebuttal else {
-    no_star = if game.is_practice { " But practice earns no star." } else { "" }
-    return "You win! I admit it: {accused}. Nothing else fits the record.{no_star}"
-  }
+  shown = verdict.rebuttal
+    else return "You win! I admit it: {accused}. Nothing else fits the record.{no_star_text(game)}"
 
   excuse = if verdict.accused.explains(game.record) {
     "It could have been true that {accused}, but you didn't prove it."

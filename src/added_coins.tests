@@ -1,0 +1,131 @@
+// Examples of games with added coins, played by their keys.
+import ./model
+import ./player { Player, backspace, escape, keys_to_accuse, keys_to_add_coins, right_arrow }
+
+fn offers_coin(edit player: Player) -> Bool { player.sees("").offers().has(("+", "one more coin")) }
+
+// The six-coin purse. All three weighings are level, and the second is the slip.
+fn lost_six(size: (Int, Int) = (80, 24)) -> Player {
+  var player = Player.at_menu(size)
+  _ = player.sees("2!a+\r+a b\rcd ab\re a\rf+\r")
+  player
+}
+
+test "+ at the verdict starts a fresh game with one more coin, in which + marks as usual" {
+  var player = Player.at_menu()
+  _ = player.sees("2{each("", "a b\r??-e")}!a+\r")
+  expect offers_coin(edit player)
+  expect player.sees("+").title() == "The purse: 6 coins 3 weighings left ●●●"
+  shown = player.press("")
+  expect shown.contains(
+    "a b c d e f\nno. 1 · · · · · · 0 against 0\nno. 2\nno. 3\nmarks ± ± ± ± ± ±"
+  )
+  expect player.press("g") == shown and player.press(backspace) == shown
+  expect not player.state.bench.used_hint
+  expect player.sees("abc def\r").balance().tilt is not :level
+  marked = player.press("+f")
+  expect marked.starts_with("The purse: 6 coins") and marked.contains("marks ± ± ± ± ± +\n")
+}
+
+test "the verdict and the replay count the added coin" {
+  var player = lost_six()
+  expect player.press("").count("level") == 3 and player.says("").starts_with("You lose.")
+  expect player.sees("").row("false").note == "f is light"
+  screen = player.sees("\r")
+  notes = ["start", "no. 1", "no. 2", "no. 3"].map(label => screen.row(label).note)
+  expect notes == ["12 left", "8 left", "4 left, slipped", "2 left"]
+}
+
+test "practice keeps the added coin, and + does nothing until I'm back in the real game" {
+  var player = lost_six()
+  verdict = player.press("")
+  expect player.sees("p").title() == "The purse: 6 coins practice 2 weighings left ●●○"
+  shown = player.press("!a+\r{each("", "\r")}")
+  expect not offers_coin(edit player) and player.press("+") == shown
+  expect player.press("o") == verdict
+  expect player.sees("+").title() == "The purse: 7 coins 3 weighings left ●●●"
+}
+
+test "r keeps the added coin, and n starts the next listed puzzle, even after practice" {
+  (key, title) = each(("r", "The purse: 6 coins"), ("n", "The till: 9 coins"))
+  var player = lost_six()
+  _ = player.press(each("", "p!a+\r") + each("", "\r"))
+  expect player.sees(key).title() == "{title} 3 weighings left ●●●"
+}
+
+test "the menu lists and starts a puzzle without its added coins, even when it has to ask" {
+  (before, keys) = each(("", "\r"), ("", "2"), ("ra b\r", "\ry"))
+  var player = lost_six()
+  expect player.sees(before + escape).style_of("The purse").reverse
+  expect player.press("").contains("2 The purse 5 coins, 3 weighings")
+  expect player.sees(keys).title() == "The purse: 5 coins 3 weighings left ●●●"
+}
+
+// Follows the hints to a win, and returns the verdict's words.
+fn win_by_hints(edit player: Player) -> Text {
+  while not player.says("??").contains("only explanation") { _ = player.press("\r") }
+  game = player.state.bench.game
+  verdict = player.says("{keys_to_accuse(model.explanations(game.coins, game.record)[0])}\r")
+  expect verdict.starts_with("You win!")
+  verdict
+}
+
+test "+ works in the replay, and a win with the added coin earns no star" {
+  var player = Player.at_menu(each((60, 22), (80, 24)))
+  expect player.sees("3!a+\r\r+").title() == "The till: 10 coins 3 weighings left ●●●"
+  expect win_by_hints(edit player).ends_with("But a game with added coins earns no star.")
+  expect not player.press(escape).contains("won")
+}
+
+test "+ works after a win, and an unaided win with the added coin doesn't better that star" {
+  var player = Player(:purse)
+  expect not win_by_hints(edit player).contains("no star")
+
+  // These solve six coins whatever the results.
+  _ = player.press("+ad cf\rbe af\rce bf\r")
+  culprit = model.explanations(6, player.state.bench.game.record)[0]
+  expect player.says("{keys_to_accuse(culprit)}\r").ends_with("earns no star.")
+  expect player.press(escape).contains("5 coins, 3 weighings ☆ won with hints")
+}
+
+test "+ isn't offered, and does nothing, when one more coin couldn't be won" {
+  (digit, added, coins) =
+    each((1, 0, 3), (2, 7, 12), (3, 3, 12), (4, 0, 12), (5, 21, 39), (6, 13, 39), (7, 0, 39))
+  var player = Player.at_menu()
+  shown = player.press("{digit}{keys_to_add_coins(added)}!a+\r{each("", "\r")}")
+  expect shown.contains(": {coins} coins")
+  expect not offers_coin(edit player) and player.press("+") == shown
+}
+
+test "the coin after z is A" {
+  var player = Player.at_menu()
+  screen = player.sees("6!a+\r+")
+  expect screen.title() == "The treasury: 27 coins 4 weighings left ●●●●"
+  expect screen.offers().has(("a-z A", "coin"))
+  expect player.sees("A a\r").row("no. 1").note == "level"
+  replay = player.sees("!b+\r\r")
+  expect replay.row("start").note == "54 left" and replay.row("no. 1").note == "50 left, slipped"
+}
+
+test "a game whose added coin needs a wider window says so, and waits" {
+  var player = Player(:treasury, (60, 22))
+  expect player.press("!a+\r+").contains("at least 61 by 22")
+  _ = player.press("a b\r+")
+  player.session.resize((61, 22))
+  expect player.sees("").title() == "The treasury: 27 coins 4 weighings left ●●●●"
+}
+
+test "the smallest window shows every key at the verdict and all through the replay" {
+  var player = lost_six((60, 22))
+  for (keys, first_row) in [
+    ("", "Enter watch the replay p practice from no. 2"),
+    ("\r", "→ forward Enter verdict p practice from no. 1"),
+    (right_arrow, "← back → forward Enter verdict p practice from no. 2"),
+    (right_arrow, "← back → forward Enter verdict p practice from no. 2"),
+    (right_arrow, "← back Enter verdict p practice from no. 2"),
+  ] {
+    expect player.press(keys)
+      .trim()
+      .ends_with("\n{first_row}\nr retry + one more coin n next puzzle Esc menu q quit")
+  }
+}
