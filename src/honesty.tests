@@ -5,7 +5,10 @@ import ./balance { Culprit, Fault, Place, Tilt, Weighing }
 import ./game { Puzzle }
 import ./look
 import ./model
-import ./player { Player, escape, keys_to_accuse, keys_to_load, left_arrow, right_arrow }
+import ./player {
+  Player, escape, keys_to_accuse, keys_to_add_coins, keys_to_load, left_arrow, right_arrow,
+  smallest_window,
+}
 import ./screen { Row, Screen, letter }
 import ./strategy
 import ./suspects { CoinCount, Status }
@@ -13,11 +16,10 @@ import ./suspects { CoinCount, Status }
 // The smallest window, the usual one and a large one, which space the record's columns differently.
 type Window = smallest | usual | large
 
-table window_size(window: Window, puzzle: Puzzle) -> (Int, Int) {
-  :smallest | :mint => (77, 22)
-  :smallest | _     => (60, 22)
-  :usual    | _     => (80, 24)
-  :large    | _     => (151, 40)
+table window_size(window: Window, coins: Size) -> (Int, Int) {
+  :smallest | _ => smallest_window(coins)
+  :usual    | _ => (80, 24)
+  :large    | _ => (151, 40)
 }
 
 // A game, with the record that its player has seen.
@@ -29,12 +31,20 @@ type Match {
   is_practice: Bool = false,
 }
 
-fn Match.new(puzzle: Puzzle, window: Window, seed: Int) -> Match {
-  Match {
-    player: Player(puzzle, window_size(window, puzzle), seed),
-    puzzle,
-    coins: puzzle.listed_coins,
-  }
+// The most coins that these weighings are sure to settle.
+table classic_limit(weighings: Int) -> Int {
+  2    => 3
+  3    => 12
+  else => 39
+}
+
+// `added` is how many coins to add with +. It wraps around at the most that could be won.
+fn Match.new(puzzle: Puzzle, window: Window, seed: Int, added: u8? = none) -> Match {
+  more = (added else 0) % (classic_limit(puzzle.weighings) - puzzle.listed_coins + 1)
+  coins = puzzle.listed_coins + more
+  var player = Player(puzzle, window_size(window, coins), seed)
+  _ = player.press(keys_to_add_coins(more))
+  Match { player, puzzle, coins }
 }
 
 // The explanations that fit the first `done` results.
@@ -136,11 +146,12 @@ test "the balance, the record and the opponent agree on each of the three result
 
 test "every weighing of a game is shown as it happened" (
   puzzle: Puzzle,
+  added: u8?,
   window: Window,
   manners: [Manner; 4],
   seed: u32,
 ) {
-  var game = Match(puzzle, window, seed), rng = random.new(seed)
+  var game = Match(puzzle, window, seed, added), rng = random.new(seed)
   for manner in manners[..game.puzzle.weighings] {
     game.check_weighing(game.next_load(manner, edit rng))
   }
@@ -196,7 +207,14 @@ fn Match.check_verdict(edit self, accused: Culprit) {
   expect (shown == accused) == (fitting == [accused])
   expect (shown.coin != accused.coin) == fitting.any(other => other.coin != accused.coin)
 
-  no_star = if @is_practice { " But practice earns no star." } else { "" }
+  no_star = if @is_practice {
+    " But practice earns no star."
+  } else if @coins > @puzzle.listed_coins {
+    " But a game with added coins earns no star."
+  } else {
+    ""
+  }
+
   rebuttal = "I say {charge(shown)}, and that fits every result."
   expect screen.message()
     == if fitting == [accused] {
@@ -239,11 +257,12 @@ fn Match.guess(self, edit rng: random.Rng) -> Culprit {
 
 test "the verdict on any game is true" (
   puzzle: Puzzle,
+  added: u8?,
   window: Window,
   manners: List<Manner>,
   seed: u32,
 ) {
-  var game = Match(puzzle, window, seed), rng = random.new(seed)
+  var game = Match(puzzle, window, seed, added), rng = random.new(seed)
   game.play(manners, edit rng)
   game.check_verdict(game.guess(edit rng))
 }
@@ -380,11 +399,12 @@ test "the replay is true of a win, a wrong name and a guess at any step" {
 
 test "the replay of any game is true" (
   puzzle: Puzzle,
+  added: u8?,
   window: Window,
   manners: List<Manner>,
   seed: u32,
 ) {
-  var game = Match(puzzle, window, seed), rng = random.new(seed)
+  var game = Match(puzzle, window, seed, added), rng = random.new(seed)
   game.play(manners, edit rng)
   game.check_replay(game.guess(edit rng))
 }
@@ -421,11 +441,12 @@ test "hints are true at each step of a sound game" {
 
 test "hints are true in any game" (
   puzzle: Puzzle,
+  added: u8?,
   window: Window,
   manners: List<Manner>,
   seed: u32,
 ) {
-  var game = Match(puzzle, window, seed), rng = random.new(seed)
+  var game = Match(puzzle, window, seed, added), rng = random.new(seed)
   game.play(manners, edit rng)
   game.check_hints()
 }
@@ -499,11 +520,12 @@ fn Match.play_on(edit self, edit marks: List<Row>, edit rng: random.Rng) {
 
 test "practice after practice is true, and leaves the real game and the stars alone" (
   puzzle: Puzzle,
+  added: u8?,
   window: Window,
   seed: u32,
 ) {
   set_time_limit(120s)
-  var game = Match(puzzle, window, seed), rng = random.new(seed), marks = List<Row>()
+  var game = Match(puzzle, window, seed, added), rng = random.new(seed), marks = List<Row>()
   game.play_on(edit marks, edit rng)
   game.check_verdict(game.guess(edit rng))
   real = copy game.player.state.bench
@@ -524,4 +546,27 @@ test "practice after practice is true, and leaves the real game and the stars al
 
   expect game.player.press("o") == verdict and game.player.state.bench == real
   expect game.player.press(escape) == menu
+}
+
+test "working up a coin at a time, each game and its retry are true in the smallest window" {
+  set_time_limit(120s)
+  var game = Match(each(Puzzle.purse, Puzzle.chest), :smallest, 0), rng = random.new(0)
+  _ = game.player.press("!a+\r")
+  while game.coins < classic_limit(game.puzzle.weighings) {
+    game.coins += 1
+    game.player.session.resize(smallest_window(game.coins))
+    game.record.clear()
+    game.check_title(game.player.sees("+"))
+    game.play([Manner.sound; 4], edit rng)
+    [culprit] = game.fitting(game.record.size) else panic("sound play didn't win")
+    game.check_verdict(culprit)
+
+    // A timid opening gets the replay's longest advice.
+    game.record.clear()
+    game.check_title(game.player.sees("r"))
+    game.play([:timid], edit rng)
+    game.check_replay(culprit)
+  }
+
+  expect not game.player.press(escape).contains("won")
 }

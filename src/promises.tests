@@ -6,7 +6,8 @@ import ./balance { Culprit, Fault }
 import ./bench { Bench }
 import ./game { Puzzle }
 import ./player {
-  Player, backspace, down_arrow, escape, left_arrow, right_arrow, smallest_window, up_arrow,
+  Player, backspace, down_arrow, escape, keys_to_add_coins, left_arrow, right_arrow,
+  smallest_window, up_arrow,
 }
 import ./screen { letter }
 
@@ -187,6 +188,12 @@ test "the screen's promises are kept after a practice game, and in the menu duri
   for keys in [escape, "2", "n{escape}!a+\r", "\r", right_arrow, right_arrow, escape] {
     check_promises(edit player, keys)
   }
+}
+
+test "the screen's promises are kept as added coins go on into the capitals" {
+  var player = Player(:treasury)
+  _ = player.sees(keys_to_add_coins(each(1..=2)))
+  for keys in ["a A+", "\r!a+", "\r", "\r", "p!a+", "\r"] { check_promises(edit player, keys) }
 }
 
 test "a window that's too small offers the menu just when Esc would show it" {

@@ -1,7 +1,8 @@
 // Types into the built program, PROGRAM, on a terminal of its own, and checks what it draws.
 //
 // It plays the largest puzzle through to its replay, and declines to abandon it on the way. Then
-// it practices the last weighing, and goes back to the real game.
+// it practices the last weighing, and goes back to the real game. Last, it works The treasury up
+// to the most coins that can be won, and plays that.
 import exec
 import net
 import settings
@@ -13,6 +14,14 @@ fn wait_for(terminal: net.Conn, edit screen: tui.Pane, text: Str) {
   while not screen.frame(0).text().contains(text) {
     output = tasks.limit_waits(10s, () => terminal.next()) catch _ { none }
     _ = screen.push(output else panic("it didn't show {text}, but {screen.frame(0).text()}"))
+  }
+}
+
+// Types each step's keys, and waits for its text.
+fn play(terminal: net.Conn, edit screen: tui.Pane, steps: [(Text, Text)]) {
+  for (keys, text) in steps {
+    terminal.add(keys.bytes)
+    wait_for(terminal, edit screen, text)
   }
 }
 
@@ -29,7 +38,7 @@ fn main() {
   :started(child) = exec.start(program, options) else panic("it didn't start")
   terminal = Exec.stream(child, :input) else panic("it has no terminal")
   var screen = tui.Pane.new(80, 24, 0)
-  for (keys, text) in [
+  play(terminal, edit screen, [
     ("", "THE SLIPPERY FALSE COIN"),
     ("7", "4 weighings left"),
     ("abcdefghijklm nopqrstuvwxyz\r", "3 weighings left"),
@@ -45,12 +54,18 @@ fn main() {
     ("/??\r", "Which coin do you ACCUSE?"),
     ("a+\r", "original game"),
     ("o\r", "78 left"),
-  ] {
-    terminal.add(keys.bytes)
-    wait_for(terminal, edit screen, text)
-  }
+  ])
 
   if screen.frame(0).text().lines()[0].contains("practice") { panic("it's still practice") }
+
+  play(terminal, edit screen, [
+    ("\x1b", "THE SLIPPERY FALSE COIN"),
+    ("6!a+\r", "+ one more coin"),
+    ("+!a+\r".repeat(12) + "+", "The treasury: 39 coins"),
+    ("??\r??\r??\r??\ra+\r", "watch the replay"),
+    ("+\r", "78 left"),
+  ])
+
   terminal.add("q".bytes)
 
   // Read to the end, since it can't end while the terminal's buffer is full.
