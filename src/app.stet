@@ -36,6 +36,12 @@ pub spec fn is_practice_harmless(before: App, state: App) -> Bool {
     and (state.original == before.original or not state.bench.game.is_practice)
 }
 
+// The stars are as they were, unless `before` had a game with just its puzzle's listed coins.
+pub spec fn are_added_coins_harmless(before: App, state: App) -> Bool {
+  game = before.bench.game
+  game.coins == game.puzzle.listed_coins or identical(state.awards, before.awards)
+}
+
 pub fn App.new(seed: Int) -> App {
   App { bench: Bench.new(:pocket, Puzzle.pocket.listed_coins), rng: random.new(seed) }
 }
@@ -65,15 +71,44 @@ pub fn App.replace_game(edit self, puzzle: Puzzle, coins: CoinCount) {
   (@screen, @bench, @original, @pending) = (:game, Bench.new(puzzle, coins), none, none)
 }
 
-pub fn App.retry(edit self) { @replace_game(@bench.game.puzzle, @bench.game.coins) }
+// The screen has a real game of this puzzle with this many coins, in which nothing has been done.
+spec fn has_fresh_game(state: App, puzzle: Puzzle, coins: Int) -> Bool {
+  (bench, game) = (state.bench, state.bench.game)
+  state.screen is :game
+    and game.puzzle == puzzle
+    and game.coins == coins
+    and not game.is_practice
+    and game.record.size == 0
+    and game.verdict is none
+    and not bench.used_hint
+    and bench.marks.size == coins
+    and bench.load.size == coins
+    and every coin in 0..coins {
+      bench.marks[coin] is :heavy_or_light and bench.load[coin] is :aside
+    }
+}
+
+pub fn App.retry(edit self) {
+  claim has_fresh_game(self, old @bench.game.puzzle, old @bench.game.coins)
+
+  @replace_game(@bench.game.puzzle, @bench.game.coins)
+}
 
 pub fn App.add_coin(edit self) {
+  spec game = old @bench.game
+  claim if game.can_add_coin() {
+    has_fresh_game(self, game.puzzle, game.coins + 1)
+  } else {
+    identical(self, old self)
+  }
+
   if @bench.game.can_add_coin() { @replace_game(@bench.game.puzzle, @bench.game.coins + 1) }
 }
 
 // `shown` is the step of the replay that's on the screen.
 pub fn App.practice(edit self, shown: Size) {
   claim @original == if old @bench.game.is_practice { old @original } else { some(old @bench) }
+  claim @bench.game.coins == old @bench.game.coins
 
   if not @bench.game.is_practice { @original = @bench }
   (@screen, @bench, @frames_done) = (:game, @bench.practice(shown), swing_frames)
@@ -88,6 +123,8 @@ pub fn App.leave_practice(edit self) {
 
 // Shows the game as it stood after this many weighings, if it had that many.
 pub fn App.replay(edit self, done: Int) {
+  claim @bench == old @bench
+
   if not 0 <= done <= @bench.game.record.size { return }
   @screen = :replay(done)
   @frames_done = if done == 0 { swing_frames } else { 0 }

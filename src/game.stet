@@ -115,6 +115,12 @@ pub fn Game.has_added_coins(self) -> Bool { @coins > @puzzle.listed_coins }
 
 // Whether a game with one more coin may follow this one.
 pub fn Game.can_add_coin(self) -> Bool {
+  // After a real game, it's refused just when the new game couldn't be won.
+  spec opening = suspects.at_start(@coins + 1)
+  claim result
+    == (@verdict is not none and not @is_practice and can_force_win(opening, @puzzle.weighings))
+
+  proof strategy.opening_limit(opening, @puzzle.weighings)
   @verdict is not none and not @is_practice and @puzzle.allows(@coins + 1)
 }
 

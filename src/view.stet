@@ -1,7 +1,7 @@
 // What the screen shows, and what each key does.
 import extra/term_ui as ui
 import extra/tui { Style }
-import ./app { App, is_practice_harmless }
+import ./app { App, are_added_coins_harmless, is_practice_harmless }
 import ./balance { Weighing }
 import ./bench { Bench }
 import ./drawing
@@ -20,6 +20,7 @@ const frame_time = 33ms
 // This runs again after every key or timer, so it changes the state only inside a handler.
 pub fn show(edit state: App) {
   claim is_practice_harmless(old state, state)
+  claim are_added_coins_harmless(old state, state)
 
   ui.with_size((columns, rows) => {
     needed = columns_needed(state)
@@ -138,6 +139,13 @@ fn replay_screen(edit state: App, done: Size) {
 // `shown` is the step of the replay. The verdict counts as the last one.
 fn after_game_keys(edit state: App, shown: Size) {
   claim is_practice_harmless(old state, state)
+
+  // Neither r nor p changes the coins.
+  claim if state.bench.game.coins != old state.bench.game.coins {
+    ui.is_pressed(:char('+'), _, _) returned true
+      or ui.is_pressed(:char('n'), _, _) returned true
+      or ui.is_pressed(:char('o'), _, _) returned true
+  }
 
   puzzle = state.bench.game.puzzle
   look.key_row([
