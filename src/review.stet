@@ -61,7 +61,6 @@ pub fn slip(game: Game) -> Slip? {
     }
   }
 
-  proof suspects.is_explained(game.coins, game.record)
   if suspects.count(game.statuses()) == 1 { :wrong_name } else { :early_guess }
 }
 
