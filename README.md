@@ -35,10 +35,17 @@ You keep the weighings and results up to that step, and the marks that you had w
 | `/` | Before a practice game's verdict | Changes the latest result to the next that tied with it for hardest, if any did: left pan sank, level, right pan sank. It costs no weighing, and drops whatever you've loaded, marked or begun to accuse since you weighed |
 | `p` | After any verdict | Practices from this game's steps |
 | `o` | After a practice game's verdict | Drops the practice, and brings back the real game at its verdict |
-| `r`, `n` | After any verdict | Starts a real game of this puzzle, or of the next |
+| `r`, `n` | After any verdict | Starts a real game of this puzzle with the same coins, or of the next listed puzzle |
+
+## One more coin
+To see whether your method stretches, press `+` at a real game's verdict or in its replay, after a win or a loss. That starts a new real game with one more coin and the same allowance of weighings, such as "The purse: 6 coins". You can do it again after that game. After a practice game, `+` does nothing, so press `o` first.
+
+`+` stops at 3 coins for 2 weighings, 12 for 3 and 39 for 4, because no method is sure to win with more. So The purse and The till go up to 12 coins, and The strongbox and The treasury to 39, while the other three puzzles are at their limits already. The key row says "+ one more coin" just when it works.
+
+A game with added coins has the usual opponent, hints, replay and practice, but earns no star. `r` keeps its coins, while `n` and the menu start a puzzle with the coins that are listed. More than 26 coins need more than 60 columns, and if your window is too narrow, the game says so and waits.
 
 ## What's proved
-A *sure win* is defined by the game itself: only one explanation is left, or some weighing leads to a sure win whichever way the scale tips. For every puzzle and every way of playing it:
+A *sure win* is defined by the game itself: only one explanation is left, or some weighing leads to a sure win whichever way the scale tips. For every puzzle, with or without added coins, and every way of playing it:
 
 - Some false coin always explains every result so far. That means that with this coin a gram heavy or light, the pan with more grams sank each time.
 - Every result leaves as many explanations as any other would. If any result of your weighing would spoil your sure win, you get a result that does.
@@ -54,18 +61,21 @@ A *sure win* is defined by the game itself: only one explanation is left, or som
 - Practice starts from the latest step, up to the one asked for, that had a sure win and a weighing left. It has the same record up to there, and just the weighings that were then left. That `p` asks for the step on the screen, and which marks come back, is only tested.
 - Every result in practice, even a changed one, is one that the opponent could have given in a real game. Changing a result leaves the rest of the record alone, costs no weighing, and neither loses a sure win nor brings one back. That `/` reaches every tied result, in order, is only tested.
 - Starting practice from a real game keeps that game whole, and going back restores what was kept. No key in practice changes your stars, and none changes the kept game for as long as you're practicing. That `p` and `o` do that starting and going back is only tested.
+- A coin can be added just when a real game has its verdict, and one more coin would still be a sure win in the same allowance. The new game is a real one of the same puzzle, with one more coin, an empty record, nothing marked or loaded, and no hint used. That `+` does the adding, and when it's offered, is only tested.
+- No key in a game with added coins earns or changes a star.
+- Retry, practice and the replay have just the coins of the game that they came from. That `r` does the retrying, and that those coins are drawn, is only tested.
 
-Apart from that `y` and what keys in practice leave alone, the proofs stop at the program's state: none is about which key does what, or about what's drawn or said. They cover calls that return, and don't rule out a panic.
+Apart from that `y` and what keys leave alone, the proofs stop at the program's state: none is about which key does what, or about what's drawn or said. They cover calls that return, and don't rule out a panic.
 
 ## What's only tested
-- **The screen.** src/honesty.tests plays chosen and generated games by their keys, in three sizes of window, and reads the screen as a player would. It checks the balance, the record, the opponent's words, the hints, the verdict and every step of the replay against each other, and against a slow model that weighs in grams. Advice is read back from the screen and tried on that model. It does the same for practice after practice, with marks and `/` along the way, and then checks that `o` brings back the real game.
+- **The screen.** src/honesty.tests plays chosen and generated games by their keys, with and without added coins, in three sizes of window, and reads the screen as a player would. It checks the balance, the record, the opponent's words, the hints, the verdict and every step of the replay against each other, and against a slow model that weighs in grams. Advice is read back from the screen and tried on that model. It does the same for practice after practice, with marks and `/` along the way, and then checks that `o` brings back the real game. Every count that `+` can reach is won, retried and replayed in its smallest window.
 - **What the screen says of the keys.** src/promises.tests reads the key rows, and what the message says of letters, in each mode and after generated keys. It presses each key on a copy of the game, and checks that it does what was said.
 - **The layout.** The chains are checked to be clear of every number of coins, and in generated window sizes. The menu is checked for holes in 42 sizes.
 - **The die.** Ties are seen to go different ways within a game, between games and between runs, and each way about as often.
 - **Backspace** is tried on generated runs of letters and hints, and has to bring back each earlier screen.
 - **The other keys, the marks, the colors, the menu and its awards** have example tests.
 
-The rules are also compared with a search of every weighing for up to five coins, and a script plays and practices the largest puzzle on a real terminal.
+The rules are also compared with a search of every weighing for up to five coins, and a script plays and practices the largest puzzle on a real terminal, and works The treasury up to 39 coins there.
 
 ## What's checked at run time
-Indexes, arithmetic and each `require` are checked as the program runs, unless the compiler has shown them safe. So an accusation after the verdict, a replay or practice before it, or a coin that isn't in the puzzle would panic, which undoes that key. Tests press generated keys to look for such a panic.
+Indexes, arithmetic and each `require` are checked as the program runs, unless the compiler has shown them safe. So an accusation after the verdict, a replay or practice before it, a coin that isn't in the game, or a game with more coins than can be won would panic, which undoes that key. Tests press generated keys to look for such a panic.
