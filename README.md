@@ -45,33 +45,54 @@ To see whether your method stretches, press `+` at a real game's verdict or in i
 A game with added coins has the usual opponent, hints, replay and practice, but earns no star. `r` keeps its coins, while `n` and the menu start a puzzle with the coins that are listed. More than 26 coins need more than 60 columns, and if your window is too narrow, the game says so and waits.
 
 ## What's proved
-A *sure win* is defined by the game itself: only one explanation is left, or some weighing leads to a sure win whichever way the scale tips. For every puzzle, with or without added coins, and every way of playing it:
+An *explanation* is a coin and a fault, heavy or light, that fit every result so far: with that coin a gram off, the heavier pan sank each time. You have a *sure win* if you can get down to one explanation in the weighings left, whichever way the scale tips. These rules hold for every puzzle, with or without added coins, however you play.
 
-- Some false coin always explains every result so far. That means that with this coin a gram heavy or light, the pan with more grams sank each time.
-- Every result leaves as many explanations as any other would. If any result of your weighing would spoil your sure win, you get a result that does.
-- The opponent breaks a tie by rolling a die, and each of the tied results has the same number of its faces. Each weighing asks the random generator for a roll of the whole die, and uses it unchanged. That the generator's rolls are fair, and differ from game to game, is only tested.
-- You win exactly when what you name is the only explanation left. Otherwise the answer is a different explanation that fits the whole record, with another coin whenever one fits.
-- Every puzzle starts as a sure win, and wouldn't with one weighing fewer. You can make any weighing with even, loaded pans until the allowance is used up, and none after that. A refusal costs nothing, keeps your pans and marks, and ends any marking. Its reason is one that applies.
-- Within a game, no result or verdict is taken back, and nor is the fact that you used a hint. The one exception is a practice game's latest result, before its verdict.
-- In the menu, a game that has a weighing and no verdict stays as it is, unless the question is open and you press `y`. That the question is shown, and what `y`, `n` and Esc then do, is only tested.
-- Confirming weighs just the coins that are on the pans, or makes just the accusation that's ready.
-- The suspects worked out for each step of the replay are exactly those that explain the record up to it. The win was sure at every step before the weighing that's blamed for a loss, and at none after it. The accusation is blamed only if the win was still sure: as a guess if several explanations were left, and as a wrong name if one was.
-- The weighing that the replay works out in place of a slip would have been accepted at that step, and would have kept the win whatever its result.
-- A hint sets the marks to what the record shows. It finds one explanation left, the win sure or the win gone only when that's so, and a weighing that it loads keeps the win.
-- Practice starts from the latest step, up to the one asked for, that had a sure win and a weighing left. It has the same record up to there, and just the weighings that were then left. That `p` asks for the step on the screen, and which marks come back, is only tested.
-- Every result in practice, even a changed one, is one that the opponent could have given in a real game. Changing a result leaves the rest of the record alone, costs no weighing, and neither loses a sure win nor brings one back. That `/` reaches every tied result, in order, is only tested.
-- Starting practice from a real game keeps that game whole, and going back restores what was kept. No key in practice changes your stars, and none changes the kept game for as long as you're practicing. That `p` and `o` do that starting and going back is only tested.
-- A coin can be added just when a real game has its verdict, and one more coin would still be a sure win in the same allowance. The new game is a real one of the same puzzle, with one more coin, an empty record, nothing marked or loaded, and no hint used. That `+` does the adding, and when it's offered, is only tested.
+**The scale**
+- It never lies: there's always an explanation.
+- Each result leaves as many explanations as any other would. If some result would spoil your sure win, you get one that does.
+- Tied results are equally likely, provided that the random numbers are fair.
+
+**A game**
+- It starts as a sure win, and wouldn't with one weighing fewer.
+- You can make any weighing with even, loaded pans until the allowance is used up, and none after that.
+- Just the coins that you loaded are weighed, and just the accusation that you set up is made.
+- A refused weighing has a true reason, costs nothing, keeps your pans and marks, and ends any marking.
+- You win exactly when you name the only explanation left. Otherwise you're answered with a different one, which has another coin whenever one fits.
+- Results and verdicts are never taken back, except that practice can change its latest result before the verdict. A hint stays counted as used.
+- A hint sets your marks to what the record shows. It's right about whether one explanation is left, or the win is sure or gone, and a weighing that it loads keeps the win.
+- The menu replaces a game that has a weighing and no verdict only if you answer `y` to its question. Quitting doesn't ask, and loses the game.
+
+**The replay**
+- Each step has exactly the explanations that were left at that point.
+- If it blames a weighing for your loss, the win was sure at every step before it, and at none after it.
+- It blames your accusation only if the win was still sure: as a guess if several explanations were left, and as a wrong name if one was.
+- The weighing that it suggests would have been allowed, and would have kept the win whatever its result.
+
+**Practice**
+- It starts from the latest step, up to the one asked for, that had a sure win and a weighing left. It has the same record up to there, and just the weighings that were then left.
+- Every result, even a changed one, is one that the scale could have given in a real game.
+- Changing a result leaves the rest of the record alone, costs no weighing, and neither loses a sure win nor brings one back.
+- No key in practice changes your stars.
+- The real game is kept unchanged while you practice, and going back restores it. Starting another real game forgets it.
+
+**One more coin**
+- A coin can be added just when a real game has its verdict, and one more coin would still be a sure win in the same allowance.
+- That starts a real game of the same puzzle with one more coin, an empty record, nothing marked or loaded, and no hint used.
 - No key in a game with added coins earns or changes a star.
-- Retry, practice and the replay have just the coins of the game that they came from. That `r` does the retrying, and that those coins are drawn, is only tested.
+- Retry, practice and the replay have just the coins of the game that they came from.
 
-Apart from that `y` and what keys leave alone, the proofs stop at the program's state: none is about which key does what, or about what's drawn or said. They cover calls that return, and don't rule out a panic.
+**Where the proofs stop.** They cover what the game works out, and don't rule out a panic (see the last section). These are only tested:
+- Everything that's drawn or said, including the menu's question and which keys are offered.
+- That each key does its job, such as `+` adding the coin, `r` retrying, `p` practicing from the step on the screen, `o` going back, and `/` reaching every tied result in order.
+- Which marks come back in practice.
+- That a win at a listed puzzle earns its star, and which star.
+- That the random numbers are fair, and differ from game to game.
 
 ## What's only tested
 - **The screen.** src/honesty.tests plays chosen and generated games by their keys, with and without added coins, in three sizes of window, and reads the screen as a player would. It checks the balance, the record, the opponent's words, the hints, the verdict and every step of the replay against each other, and against a slow model that weighs in grams. Advice is read back from the screen and tried on that model. It does the same for practice after practice, with marks and `/` along the way, and then checks that `o` brings back the real game. Every count that `+` can reach is won, retried and replayed in its smallest window.
 - **What the screen says of the keys.** src/promises.tests reads the key rows, and what the message says of letters, in each mode and after generated keys. It presses each key on a copy of the game, and checks that it does what was said.
 - **The layout.** The chains are checked to be clear of every number of coins, and in generated window sizes. The menu is checked for holes in 42 sizes.
-- **The die.** Ties are seen to go different ways within a game, between games and between runs, and each way about as often.
+- **Ties** are seen to go different ways within a game, between games and between runs, and each way about as often.
 - **Backspace** is tried on generated runs of letters and hints, and has to bring back each earlier screen.
 - **The other keys, the marks, the colors, the menu and its awards** have example tests.
 
