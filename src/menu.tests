@@ -58,9 +58,33 @@ test "a game that has used all its weighings is still under way" {
   expect player.press("a b\ra c\r{escape}1").contains("Abandon your game of Pocket change?")
 }
 
-test "q in the menu quits at once, even with a game under way" {
-  var player = Player()
-  _ = player.press("abcd efgh\r{escape}q")
+const quit_question = "Quit, and lose your game of The royal mint?"
+
+test "q in the menu asks before it quits a game that's under way, and y quits" {
+  var player = Player.at_menu()
+  _ = player.sees("7abc def\r")
+  before = player.press("")
+  asking = player.press("{escape}q")
+  expect not player.session.has_quit()
+  expect asking.contains("{quit_question}\ny quit n Esc keep my game")
+  expect player.press("2\r") == asking
+  expect player.press("n{escape}") == before and before.contains("3 weighings left")
+  expect player.press("{escape}q") == asking and not player.session.has_quit()
+  _ = player.press("y")
+  expect player.session.has_quit()
+}
+
+test "a run of coins after a stray Esc can't quit" {
+  var player = Player.at_menu()
+  _ = player.sees("7abc def\r")
+  (before, listing) = (player.press(""), player.press(escape))
+  expect player.press("nopqrstuvwxyz") == listing and not player.session.has_quit()
+  expect player.press(escape) == before
+}
+
+test "q in the menu quits at once if no game is under way" {
+  var player = Player.at_menu()
+  _ = player.press(each("", "4{escape}", "4ab cd\r!a+\r{escape}", "4!a+\rp!a+\r{escape}") + "q")
   expect player.session.has_quit()
 }
 
