@@ -24,11 +24,12 @@ fn rows_of_words(columns: Size) -> Int {
 
 // The balance takes the rows that the words leave. If that's too few, the words are centered.
 pub fn show(edit state: App, selected: Puzzle, columns: Size, rows: Size) {
-  // A game with a weighing and no verdict is left as it was, unless the question got a y.
+  // A game with a weighing and no verdict isn't changed or ended, unless a question got a y.
   spec game = old state.bench.game
-  claim if game.record.size > 0 and game.verdict is none and state.bench != old state.bench {
-    old state.pending is not none and ui.is_pressed(:char('y'), _, _) returned true
-  }
+  spec is_at_stake = game.record.size > 0 and game.verdict is none
+  claim not is_at_stake
+    or (state.bench == old state.bench and ui.quit never called)
+    or (old state.pending is not none and ui.is_pressed(:char('y'), _, _) returned true)
 
   claim is_practice_harmless(old state, state)
 
