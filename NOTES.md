@@ -10,7 +10,7 @@
 4. When I lose, I'm shown an explanation that fits the whole record, with another coin whenever one fits.
 5. Every puzzle, even with added coins, can be won in the weighings allowed, and I never get more than those.
 6. The replay tells the truth about who was still suspected, and about where my sure win slipped away.
-7. No key in the menu replaces a game that's under way until I've answered `y`.
+7. Apart from Ctrl-C, no key in the menu ends or replaces a game that's under way until I've answered `y`.
 8. When the screen tells me what a key will do, the key does that.
 9. Every practice game starts as a sure win, from a position that I really reached, with no more weighings than I had there.
 10. Every result in a practice game, even after `/`, is one that the scale could have given in a real game.
@@ -26,13 +26,14 @@
 - If only the accused coin is still suspected, and it could be heavy or light, the accusation fails, and is answered with the same coin's other fault.
 - Marks are the player's own notes, and have no say in the verdict. A hint overwrites them, and says so if the win is gone. Backspace brings them back, but the hint still counts as used.
 - The menu shows ★ for a puzzle that was won unaided, and ☆ for one won only with hints. Nothing is saved between runs.
-- In the menu, Esc goes back to the current game, and `q` quits at once.
+- In the menu, Esc goes back to the current game. Alt with a key counts as Esc and then that key.
+- With a game under way, `q` in the menu asks whether to quit, names the game, and says if it's practice. `y` quits, Ctrl-C quits at once, and Esc or any other letter, even `q` or `Y`, leaves the menu as it was. Other keys do nothing. With no game under way, and at a verdict or in a replay, `q` quits at once.
 - A game is under way when it has a weighing, even one carried into practice, and no verdict. Starting a puzzle from the menu then first asks whether to abandon that game, names it, and says if it's practice. `y` starts the puzzle, `n` or Esc leaves the menu as it was, Ctrl-C quits, and other keys do nothing.
 - After a verdict, `p` practices from the latest step, up to the one shown, that had a sure win and a weighing left. My marks are those that I had at my next weighing or accusation from there.
 - A practice game starts with nothing loaded. Until I load a coin, the balance shows the last carried weighing at rest, as it does between the weighings of a real game.
 - Before a practice game's verdict, `/` goes round the results that tied for hardest in the latest weighing: left pan sank, level, right pan sank. It brings back the marks that I weighed with, and Backspace doesn't undo it.
 - After a practice game's verdict, `o` brings back the real game, at its verdict. Starting a real game, by `r`, `n` or the menu, forgets that one.
 - After practice of a game with added coins, `r` starts a real game with those coins. A win in that practice gives practice as its reason for earning no star.
-- The key rows leave out a key that would do nothing or be refused, so "Enter weigh" shows only with even, loaded pans. The menu says "Enter play" even when it will ask first.
+- The key rows leave out a key that would do nothing or be refused, so "Enter weigh" shows only with even, loaded pans. The menu says "Enter play" and "q quit" even when it will ask first.
 - The window has to be at least 60 by 22, and wider for more than 26 coins: from 61 columns for 27, to 77 for 39. A smaller one says so, and the game waits. The menu leaves out its balance when there's no room for it.
 - Quitting exits with 0, Ctrl-C with 130, and having no terminal with 1.

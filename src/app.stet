@@ -11,6 +11,9 @@ pub type Screen =
   | game
   | replay(Size)  // how many weighings have been replayed
 
+// What the menu has been asked to do, at the cost of the game that's under way.
+pub type Request = start(Puzzle) | quit
+
 pub type Award = hinted | unaided
 
 pub type App {
@@ -18,8 +21,8 @@ pub type App {
   pub bench: Bench,
   // While the bench has a practice game, the real game that it came from.
   pub readonly original: Bench? = none,
-  // The puzzle that was chosen, while the menu asks whether to abandon a game for it.
-  pub readonly pending: Puzzle? = none,
+  // What the menu is asking about, until the player answers.
+  pub readonly pending: Request? = none,
   // The best win at each puzzle since the program started.
   pub readonly awards: Map<Puzzle, Award> = Map(),
   // How much of the beam's latest swing has been shown.
@@ -51,7 +54,7 @@ pub fn App.open_menu(edit self) { (@screen, @pending) = (:menu(@bench.game.puzzl
 // If a game is under way, the puzzle has to wait for the player's answer.
 pub fn App.start(edit self, puzzle: Puzzle) {
   claim if (old @bench).game.record.size > 0 and (old @bench).game.verdict is none {
-    @bench == old @bench and @pending == puzzle
+    @bench == old @bench and @pending == :start(puzzle)
   } else {
     @bench == Bench.new(puzzle, puzzle.listed_coins) and @screen is :game
   }
@@ -59,11 +62,13 @@ pub fn App.start(edit self, puzzle: Puzzle) {
   claim is_practice_harmless(old self, self)
 
   if @bench.game.is_under_way() {
-    @pending = puzzle
+    @pending = :start(puzzle)
   } else {
     @replace_game(puzzle, puzzle.listed_coins)
   }
 }
+
+pub fn App.ask_to_quit(edit self) { @pending = :quit }
 
 pub fn App.keep_game(edit self) { @pending = none }
 

@@ -10,12 +10,13 @@ with Env = FakeEnv.new(),
   Stdout, Console = FakeStdout.new(),
   Terminal = FakeTerminal.new()
 
-test "q in the menu quits, and the terminal is put back" {
+test "q and then y in the menu quit, and the terminal is put back" {
   // If the q were lost, the program would rightly keep running.
   run_as_written()
   Stdin.after(1s, "4a b\r")
   Stdin.after(2s, "\x1b")
   Stdin.after(3s, "q")
+  Stdin.after(4s, "y")
   expect main() == 0 and Terminal.mode is :normal
   expect Stdout.out.contains("level")
 }
@@ -28,9 +29,10 @@ test "Ctrl-C isn't a success" {
 
 test "Ctrl-C quits while the menu is asking about a game" {
   run_as_written()
-  Stdin.after(1s, "4a b\r\x1b2")
+  (key, question) = each(("2", "Abandon your game"), ("q", "Quit, and lose your game"))
+  Stdin.after(1s, "4a b\r\x1b{key}")
   Stdin.after(2s, "\x03")
-  expect main() == 130 and Stdout.out.contains("Abandon your game")
+  expect main() == 130 and Stdout.out.contains(question)
 }
 
 test "the terminal is put back after SIGTERM" {

@@ -1,9 +1,10 @@
 // The first screen: the opponent's confession, and the list of puzzles.
+import unicode
 import extra/term_ui as ui
 import extra/tui { Run, Style, wrap }
 import ./app { App, Award, is_practice_harmless }
 import ./drawing
-import ./game { Puzzle }
+import ./game { Game, Puzzle }
 import ./look
 
 const confession = "One of these coins is false, and it may be heavy or light. I admit that I haven't decided which. Every time you weigh, I'll give the least helpful answer that agrees with my earlier ones. Leave me only one explanation, and name it. Guess, and I'll show you another."
@@ -51,25 +52,43 @@ pub fn show(edit state: App, selected: Puzzle, columns: Size, rows: Size) {
   })
 
   ui.label("")
+  picked_out = if state.pending is some(:start(chosen)) { chosen } else { selected }
   for puzzle in Puzzle.all {
-    puzzle_row(puzzle, puzzle == (state.pending else selected), state.awards.get(puzzle))
+    puzzle_row(puzzle, puzzle == picked_out, state.awards.get(puzzle))
   }
 
   match state.pending {
-    some(chosen) => ask_to_abandon(edit state, chosen)
+    some(:start(chosen)) => ask_to_abandon(edit state, chosen)
+    some(:quit) => ask_to_quit(edit state)
     none => offer_puzzles(edit state, selected)
   }
 
   if not has_balance { ui.spacer() }
 }
 
+fn name_of(game: Game) -> Text {
+  "your {if game.is_practice { "practice" } else { "game" }} of {game.puzzle.title}"
+}
+
 fn ask_to_abandon(edit state: App, chosen: Puzzle) {
-  game = state.bench.game
-  kind = if game.is_practice { "practice" } else { "game" }
-  ui.label("Abandon your {kind} of {game.puzzle.title}?", style: look.alarm, align: :center)
+  ui.label("Abandon {name_of(state.bench.game)}?", style: look.alarm, align: :center)
   look.key_row([("y", "start {chosen.title}"), ("n Esc", "keep my game")])
   if ui.is_pressed(:char('y')) { state.replace_game(chosen, chosen.listed_coins) }
   if ui.is_pressed(:char('n')) or ui.is_pressed(:escape) { state.keep_game() }
+}
+
+fn ask_to_quit(edit state: App) {
+  ui.label("Quit, and lose {name_of(state.bench.game)}?", style: look.alarm, align: :center)
+  look.key_row([("y", "quit"), ("n Esc", "keep my game")])
+  if ui.is_pressed(:char('y')) { ui.quit() }
+  if ui.is_pressed(:escape) { state.keep_game() }
+
+  // Any other letter declines, or else a run of coins from q to y would quit.
+  ui.on_event(event => {
+    is_letter = event is :key(:char(typed), :plain) and unicode.is_letter(typed)
+    if is_letter { state.keep_game() }
+    is_letter
+  })
 }
 
 fn offer_puzzles(edit state: App, selected: Puzzle) {
@@ -84,7 +103,9 @@ fn offer_puzzles(edit state: App, selected: Puzzle) {
   if ui.is_pressed(:down) { state.screen = :menu(selected.moved(1)) }
   if ui.is_pressed(:enter) { state.start(selected) }
   if ui.is_pressed(:escape) { state.screen = :game }
-  if ui.is_pressed(:char('q')) { ui.quit() }
+  if ui.is_pressed(:char('q')) {
+    if state.bench.game.is_under_way() { state.ask_to_quit() } else { ui.quit() }
+  }
 }
 
 fn puzzle_row(puzzle: Puzzle, is_selected: Bool, award: Award?) {

@@ -82,6 +82,42 @@ test "a run of coins after a stray Esc can't quit" {
   expect player.press(escape) == before
 }
 
+test "any other letter, or Esc, puts the question of quitting away, and other keys do nothing" {
+  var player = Player(:mint)
+  (listing, asking) = (player.press("abc def\r{escape}{up_arrow}"), player.press("q"))
+  var declining: List<Text> = [escape, "é"]
+  var ignored: List<Text> = [
+    "\r",
+    "\t",
+    "\x19",
+    backspace,
+    up_arrow,
+    down_arrow,
+    left_arrow,
+    right_arrow,
+  ]
+  for byte in u8(' ')..=u8('~') {
+    if not byte.is_letter() {
+      ignored.push("{Char(byte)}")
+    } else if byte != 'y' {
+      declining.push("{Char(byte)}")
+    }
+  }
+
+  for key in ignored { expect player.press(key) == asking }
+  for key in declining {
+    expect player.press(key) == listing and player.press("q") == asking
+  }
+
+  expect player.sees("n").style_of("The treasury").reverse and not player.session.has_quit()
+}
+
+test "the question of quitting says if it's practice, and shows whole in the smallest window" {
+  var player = Player(:dozen, (60, 22))
+  expect player.press("abcd efgh\r!a+\rp{escape}q")
+    .contains("Quit, and lose your practice of The classic dozen?")
+}
+
 test "q in the menu quits at once if no game is under way" {
   var player = Player.at_menu()
   _ = player.press(each("", "4{escape}", "4ab cd\r!a+\r{escape}", "4!a+\rp!a+\r{escape}") + "q")
@@ -91,11 +127,12 @@ test "q in the menu quits at once if no game is under way" {
 test "a question that a small window hides can't be answered y, and Esc drops it" {
   var player = Player()
   before = player.press("abcd efgh\r{escape}")
-  _ = player.press("2")
+  _ = player.press(each("2", "q"))
   player.session.resize((40, 10))
   _ = player.press("y{escape}")
   player.session.resize((80, 24))
   expect player.press("") == before and player.state.bench.game.is_under_way()
+  expect not player.session.has_quit()
 }
 
 table Key | sent: Str {

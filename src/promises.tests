@@ -109,6 +109,9 @@ fn does(action: Str, key: Str, was: App) -> Bool {
   }
 
   match (action, was.screen) {
+    // The menu asks first about a game that's under way.
+    ("quit", :menu(_)) if was.pending is none and was.bench.game.is_under_way() =>
+      after(now, "y").session.has_quit()
     ("quit", _) => player.session.has_quit()
     ("menu", _) => now.screen is :menu(_) and now.bench == was.bench
     ("choose", :menu(selected)) =>
@@ -185,7 +188,7 @@ test "the screen's promises are kept in any mode of a practice game" {
 test "the screen's promises are kept after a practice game, and in the menu during one" {
   var player = Player(:dozen, window)
   _ = player.sees("abcd efgh\r!a+\rpa b\r")
-  for keys in [escape, "2", "n{escape}!a+\r", "\r", right_arrow, right_arrow, escape] {
+  for keys in [escape, "2", "nq", "n{escape}!a+\r", "\r", right_arrow, right_arrow, escape] {
     check_promises(edit player, keys)
   }
 }

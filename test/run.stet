@@ -1,8 +1,8 @@
 // Types into the built program, PROGRAM, on a terminal of its own, and checks what it draws.
 //
-// It plays the largest puzzle through to its replay, and declines to abandon it on the way. Then
-// it practices the last weighing, and goes back to the real game. Last, it works The treasury up
-// to the most coins that can be won, and plays that.
+// It plays the largest puzzle through to its replay, and declines to abandon or quit it on the way.
+// Then it practices the last weighing, and goes back to the real game. Last, it works The treasury
+// up to the most coins that can be won, and plays that.
 import exec
 import net
 import settings
@@ -45,6 +45,8 @@ fn main() {
     ("\x1b", "THE SLIPPERY FALSE COIN"),
     ("1", "Abandon your game of The royal mint?"),
     ("\rqn", "back to the scale"),
+    ("q", "Quit, and lose your game of The royal mint?"),
+    ("rstuvwxyz", "back to the scale"),
     ("\x1b", "3 weighings left"),
     ("??\r??\r??\r", "0 weighings left"),
     ("a+\r", "watch the replay"),
