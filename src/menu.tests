@@ -47,9 +47,34 @@ test "no other key does anything while the question is asked" {
   expect player.sees("").style_of("The classic dozen").reverse
 }
 
-test "nothing is asked before the first weighing, or after the verdict" {
+test "the menu asks before it drops marks or pans, even with no weighing" {
+  (played, key, kept) = each(
+    ("+abc abcd efgh", "\r", "4 against 4\nno. 2\nno. 3\nmarks + + + ±"),
+    ("a", "2", "1 against 0"),
+    ("=a", "2", "marks = ±"),
+    ("ab cd", "2", "2 against 2"),
+    ("ab c\r", "2", "2 against 1"),
+  )
   var player = Player.at_menu()
-  played = each("ab cd", "ab c\r", "abcd efgh\r!a+\r")
+  before = player.press("4{played}")
+  expect player.press(escape + key).contains(question)
+  expect player.press("nq").contains("Quit, and lose your game of The classic dozen?")
+  expect player.press("n{escape}") == before and before.contains(kept)
+}
+
+test "the menu asks before it drops practice or added coins, even with no weighing" {
+  var player = Player.at_menu()
+  verdict = player.press("2!a+\r")
+  expect player.press("p{escape}\r").contains("Abandon your practice of The purse?")
+  expect player.press("nq").contains("Quit, and lose your practice of The purse?")
+  expect player.press("n{escape}!b+\ro") == verdict
+  expect player.press("+{escape}\r").contains("Abandon your game of The purse?")
+  expect player.sees("y").title() == "The purse: 5 coins 3 weighings left ●●●"
+}
+
+test "nothing is asked if there's nothing to lose, or after the verdict" {
+  var player = Player.at_menu()
+  played = each("", "aa", "=aa", "!a+", "abcd efgh\r!a+\r", "ab+c!a+\r")
   expect player.press("4{played}{escape}2").starts_with("The purse: 5 coins")
 }
 

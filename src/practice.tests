@@ -38,12 +38,13 @@ test "p at any later step of the replay gives that same game" {
   check_practice_of_lost_purse(edit player)
 }
 
-test "p at the start of the replay carries nothing over, so the menu has nothing to ask" {
+test "p at the start of the replay carries nothing over, but the menu still asks" {
   var player = lost_purse()
   expect player.press("\r").contains("p practice from no. 1")
   expect player.sees("p").title() == "The purse: 5 coins practice 3 weighings left ●●●"
   expect player.press("").contains("no. 1 · · · · · 0 against 0\nno. 2\nno. 3\nmarks ± ± ± ± ±")
-  expect player.sees("{escape}4").title() == "The classic dozen: 12 coins 3 weighings left ●●●"
+  expect player.press("{escape}4").contains("Abandon your practice of The purse?")
+  expect player.sees("y").title() == "The classic dozen: 12 coins 3 weighings left ●●●"
 }
 
 test "after a guess, p brings back the marks that I accused with, but not the pans" {
