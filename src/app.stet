@@ -1,6 +1,6 @@
 // Everything that lasts from one key to the next.
 import random
-import ./bench { Bench }
+import ./bench { Bench, has_work_to_lose }
 import ./drawing { swing_frames }
 import ./game { Puzzle }
 import ./opponent
@@ -53,7 +53,7 @@ pub fn App.open_menu(edit self) { (@screen, @pending) = (:menu(@bench.game.puzzl
 
 // If a game is under way, the puzzle has to wait for the player's answer.
 pub fn App.start(edit self, puzzle: Puzzle) {
-  claim if (old @bench).game.record.size > 0 and (old @bench).game.verdict is none {
+  claim if has_work_to_lose(old @bench) {
     @bench == old @bench and @pending == :start(puzzle)
   } else {
     @bench == Bench.new(puzzle, puzzle.listed_coins) and @screen is :game

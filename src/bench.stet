@@ -73,6 +73,16 @@ pub fn Bench.practice(self, shown: Size) -> Bench {
 
 pub fn Bench.is_loading(self) -> Bool { @load.any(place => place is not :aside) }
 
+// The game has no verdict, and starting its puzzle again wouldn't bring back what it has.
+pub spec fn has_work_to_lose(bench: Bench) -> Bool {
+  game = bench.game
+  is_as_listed = game.coins == game.puzzle.listed_coins and not game.is_practice
+  is_untouched = game.record.size == 0
+    and (every place in bench.load { place is :aside })
+    and (every mark in bench.marks { mark is :heavy_or_light })
+  game.verdict is none and not (is_as_listed and is_untouched)
+}
+
 pub fn Bench.has_past(self) -> Bool { not @past.is_empty() }
 
 fn Bench.remember(edit self) {

@@ -3,6 +3,7 @@ import unicode
 import extra/term_ui as ui
 import extra/tui { Run, Style, wrap }
 import ./app { App, Award, is_practice_harmless }
+import ./bench { has_work_to_lose }
 import ./drawing
 import ./game { Game, Puzzle }
 import ./look
@@ -25,10 +26,8 @@ fn rows_of_words(columns: Size) -> Int {
 
 // The balance takes the rows that the words leave. If that's too few, the words are centered.
 pub fn show(edit state: App, selected: Puzzle, columns: Size, rows: Size) {
-  // A game with a weighing and no verdict isn't changed or ended, unless a question got a y.
-  spec game = old state.bench.game
-  spec is_at_stake = game.record.size > 0 and game.verdict is none
-  claim not is_at_stake
+  // No work is changed or lost, unless a question got a y.
+  claim not has_work_to_lose(old state.bench)
     or (state.bench == old state.bench and ui.quit never called)
     or (old state.pending is not none and ui.is_pressed(:char('y'), _, _) returned true)
 
