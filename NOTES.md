@@ -28,7 +28,7 @@
 - The menu shows ★ for a puzzle that was won unaided, and ☆ for one won only with hints. Nothing is saved between runs.
 - In the menu, Esc goes back to the current game. Alt with a key counts as Esc and then that key.
 - With a game under way, `q` in the menu asks whether to quit, names the game, and says if it's practice. `y` quits, Ctrl-C quits at once, and Esc or any other letter, even `q` or `Y`, leaves the menu as it was. Other keys do nothing. With no game under way, and at a verdict or in a replay, `q` quits at once.
-- A game is under way when it has a weighing, even one carried into practice, and no verdict. Starting a puzzle from the menu then first asks whether to abandon that game, names it, and says if it's practice. `y` starts the puzzle, `n` or Esc leaves the menu as it was, Ctrl-C quits, and other keys do nothing.
+- A game is under way when it has no verdict, and is practice or has a weighing, a coin on a pan, a mark other than ±, or added coins. Starting a puzzle from the menu then first asks whether to abandon that game, names it, and says if it's practice. `y` starts the puzzle, `n` or Esc leaves the menu as it was, Ctrl-C quits, and other keys do nothing.
 - After a verdict, `p` practices from the latest step, up to the one shown, that had a sure win and a weighing left. My marks are those that I had at my next weighing or accusation from there.
 - A practice game starts with nothing loaded. Until I load a coin, the balance shows the last carried weighing at rest, as it does between the weighings of a real game.
 - Before a practice game's verdict, `/` goes round the results that tied for hardest in the latest weighing: left pan sank, level, right pan sank. It brings back the marks that I weighed with, and Backspace doesn't undo it.

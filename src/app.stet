@@ -61,7 +61,7 @@ pub fn App.start(edit self, puzzle: Puzzle) {
 
   claim is_practice_harmless(old self, self)
 
-  if @bench.game.is_under_way() {
+  if @bench.is_under_way() {
     @pending = :start(puzzle)
   } else {
     @replace_game(puzzle, puzzle.listed_coins)

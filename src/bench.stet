@@ -73,6 +73,16 @@ pub fn Bench.practice(self, shown: Size) -> Bench {
 
 pub fn Bench.is_loading(self) -> Bool { @load.any(place => place is not :aside) }
 
+// Whether the menu has to ask before it quits or starts another game.
+pub fn Bench.is_under_way(self) -> Bool {
+  if @game.verdict is not none { return false }
+  not @game.record.is_empty()
+    or @is_loading()
+    or @marks.any(mark => mark is not :heavy_or_light)
+    or @game.has_added_coins()
+    or @game.is_practice
+}
+
 // The game has no verdict, and starting its puzzle again wouldn't bring back what it has.
 pub spec fn has_work_to_lose(bench: Bench) -> Bool {
   game = bench.game

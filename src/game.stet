@@ -106,9 +106,6 @@ pub fn Game.weighings_left(self) -> WeighingCount {
 
 pub fn Game.statuses(self) -> List<Status> { suspects.surviving(@coins, @record) }
 
-// Whether there's anything to lose by starting another game.
-pub fn Game.is_under_way(self) -> Bool { not @record.is_empty() and @verdict is none }
-
 pub fn Game.is_won(self) -> Bool { @verdict is some(verdict) and verdict.rebuttal is none }
 
 pub fn Game.has_added_coins(self) -> Bool { @coins > @puzzle.listed_coins }
@@ -177,7 +174,7 @@ pub fn Game.weigh(edit self, load: [Place], roll: Roll) {
 
 // What the latest result could be changed to. Only practice has one, and only until its verdict.
 pub fn Game.other_result(self) -> Tilt? {
-  if not @is_practice or not @is_under_way() { return none }
+  if not @is_practice or @record.is_empty() or @verdict is not none { return none }
   last = @record.size - 1
   statuses = suspects.surviving(@coins, @record[..last])
   opponent.other_answer(statuses, @record[last].load, @record[last].tilt)

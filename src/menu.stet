@@ -103,7 +103,7 @@ fn offer_puzzles(edit state: App, selected: Puzzle) {
   if ui.is_pressed(:enter) { state.start(selected) }
   if ui.is_pressed(:escape) { state.screen = :game }
   if ui.is_pressed(:char('q')) {
-    if state.bench.game.is_under_way() { state.ask_to_quit() } else { ui.quit() }
+    if state.bench.is_under_way() { state.ask_to_quit() } else { ui.quit() }
   }
 }
 

@@ -156,7 +156,7 @@ test "a question that a small window hides can't be answered y, and Esc drops it
   player.session.resize((40, 10))
   _ = player.press("y{escape}")
   player.session.resize((80, 24))
-  expect player.press("") == before and player.state.bench.game.is_under_way()
+  expect player.press("") == before and player.state.bench.is_under_way()
   expect not player.session.has_quit()
 }
 

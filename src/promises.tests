@@ -110,7 +110,7 @@ fn does(action: Str, key: Str, was: App) -> Bool {
 
   match (action, was.screen) {
     // The menu asks first about a game that's under way.
-    ("quit", :menu(_)) if was.pending is none and was.bench.game.is_under_way() =>
+    ("quit", :menu(_)) if was.pending is none and was.bench.is_under_way() =>
       after(now, "y").session.has_quit()
     ("quit", _) => player.session.has_quit()
     ("menu", _) => now.screen is :menu(_) and now.bench == was.bench
@@ -118,7 +118,7 @@ fn does(action: Str, key: Str, was: App) -> Bool {
       now.screen == :menu(selected.moved(if key == "↑" { -1 } else { 1 }))
     // A game that's under way is asked about first.
     ("play", :menu(selected)) =>
-      has_started(if was.bench.game.is_under_way() { after(now, "y").state } else { now }, selected)
+      has_started(if was.bench.is_under_way() { after(now, "y").state } else { now }, selected)
     ("keep my game", _) => now.pending is none and now.bench == was.bench
     ("back to the scale" | "verdict", _) => now.screen is :game and now.bench == was.bench
     ("watch the replay", _) => now.screen is :replay(0)
