@@ -194,6 +194,24 @@ test "a hint admits it when the win is gone" {
   expect screen.contains("Too many suspects") and screen.contains("0 against 0")
 }
 
+test "a hint that sets my marks, or says that the win is gone, leaves me on my pan" {
+  (keys, news, coin) =
+    each(("abcd efgh\rab c", "you can still win", "d"), ("a b\rcd e", "Too many suspects", "f"))
+  var player = Player()
+  said = player.says("{keys}?")
+  expect player.press(coin).contains("2 against 2")
+  expect said.contains(news) and said.contains("letters to load the RIGHT pan")
+}
+
+test "a hint ends the marking, and one that loads the pans goes to the left one, and both say so" {
+  var player = Player(:dozen, (60, 22))
+  letters = "Type letters to load the LEFT pan, then Space for the right."
+  expect player.says("abcd efgh\r{each("", " ")}+i?")
+    == "Your marks now match the record, and you can still win. Press ? again to see how. {letters}"
+  expect player.says("{each("", " ")}?")
+    == "This weighing keeps your sure win. Press Enter to try it. {letters}"
+}
+
 test "following the hints wins every puzzle" {
   var player = Player(each(Puzzle.all))
   for _ in 0..player.state.bench.game.puzzle.weighings { _ = player.press("??\r") }
