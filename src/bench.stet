@@ -170,6 +170,11 @@ pub fn Bench.hint(edit self) {
     else => false
   }
 
+  // Unless it loads the pans or asks for the accusation, it leaves the player on the same pan.
+  claim if old @tool is :left_pan | :right_pan and @notice is some(:hinted(:marks_set | :hopeless)) {
+    @tool == old @tool or @game.weighings_left() == 0
+  }
+
   @remember()
   statuses = @game.statuses()
   var hint = Hint.hopeless

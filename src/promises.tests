@@ -230,3 +230,34 @@ test "the screen's promises are kept after any keys" (is_large: Bool, steps: Lis
   var player = Player(if is_large { Puzzle.treasury } else { Puzzle.pocket }, window)
   for step in steps.first_items(12) { check_promises(edit player, step.keys) }
 }
+
+fn is_playing(state: App) -> Bool { state.screen is :game and state.bench.game.verdict is none }
+
+// Tries every key that the game listens for, offered or not. After a hint, or any key that changes
+// what letters do, the message has to say what they do.
+fn check_letters_are_announced(state: App) {
+  if not is_playing(state) { return }
+  before = letter_effect(state, 0)
+  for event in after(state, "").session.active_events() {
+    var player = Player { state, session: ui.Session.new(window_for(state)) }
+    player.session.send_event(event)
+    message = player.says("")
+    if not is_playing(player.state) { continue }
+    effect = letter_effect(player.state, 0)
+    if effect != before or event is :key(:char('?'), _) { expect message.contains(effect) }
+    expect not message.contains("…")
+  }
+}
+
+test "in any mode, and after a hint there, no key changes what letters do without saying so" {
+  var player = Player(:pocket, window)
+  played = each("", "a b\r", "a b\ra c\r", "a b\ra b\r")
+  _ = player.sees(played + each("", " ", "+a", "!", "!a", "!a+") + each("", "?"))
+  check_letters_are_announced(player.state)
+}
+
+test "after any keys, no key changes what letters do without saying so" (steps: List<Step>) {
+  var player = Player(:purse, window)
+  for step in steps.first_items(12) { _ = player.sees(step.keys) }
+  check_letters_are_announced(player.state)
+}
