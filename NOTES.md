@@ -17,6 +17,7 @@
 11. Nothing that I do in practice changes my stars or the real game that it came from.
 12. A game with added coins never earns or changes a star.
 13. Retry, practice and the replay always have just the coins of the game that they came from.
+14. While I play, no key changes what letters do unless the screen then says what they do.
 
 ## Other rules
 - The "hardest puzzle" is the result that leaves the most explanations. Tied results are equally likely.
@@ -25,6 +26,7 @@
 - There's one accusation in a game, and it can be made at any time. After the last weighing, the game asks for it.
 - If only the accused coin is still suspected, and it could be heavy or light, the accusation fails, and is answered with the same coin's other fault.
 - Marks are the player's own notes, and have no say in the verdict. A hint overwrites them, and says so if the win is gone. Backspace brings them back, but the hint still counts as used.
+- A hint that only puts my marks right, or says that the win is gone, leaves me on the pan that I'm loading. With one explanation or no weighing left, a hint asks for the accusation, and otherwise it goes to the left pan. Every hint says what letters now do, and so does a Backspace that brings back the accusation that a hint dropped.
 - The menu shows ★ for a puzzle that was won unaided, and ☆ for one won only with hints. Nothing is saved between runs.
 - In the menu, Esc goes back to the current game. Alt with a key counts as Esc and then that key.
 - With a game under way, `q` in the menu asks whether to quit, names the game, and says if it's practice. `y` quits, Ctrl-C quits at once, and Esc or any other letter, even `q` or `Y`, leaves the menu as it was. Other keys do nothing. With no game under way, and at a verdict or in a replay, `q` quits at once.

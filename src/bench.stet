@@ -14,7 +14,7 @@ pub type Tool = left_pan | right_pan | marking(Status) | accusing(Accusation)
 pub type Accusation = nobody | coin(Size) | ready(Culprit)
 
 // The outcome of the last action, if it needs explaining.
-pub type Notice = weighed(Tilt) | refused(Refusal) | hinted(Hint)
+pub type Notice = weighed(Tilt) | refused(Refusal) | hinted(Hint) | accusation_resumed
 
 pub type Hint = marks_set | pans_loaded | solved | hopeless
 
@@ -136,6 +136,7 @@ pub fn Bench.take_back(edit self) {
     else => if @past.pop() is some(setup) {
       (@load, @marks) = (setup.load, setup.marks)
       @choose(setup.tool)
+      if @accused_coin() is not none { @notice = :accusation_resumed }
     }
   }
 }
@@ -156,6 +157,12 @@ pub fn Bench.name_fault(edit self, fault: Fault) {
   })
 }
 
+table tool_after(hint: Hint, tool: Tool) -> Tool {
+  :solved                 | _          => :accusing(:nobody)
+  :marks_set or :hopeless | :right_pan => :right_pan
+  _                       | _          => :left_pan
+}
+
 // A first hint puts the marks right, and a second loads a winning weighing.
 pub fn Bench.hint(edit self) {
   claim @game == old @game and @marks == @game.statuses() and @used_hint
@@ -171,7 +178,8 @@ pub fn Bench.hint(edit self) {
   }
 
   // Unless it loads the pans or asks for the accusation, it leaves the player on the same pan.
-  claim if old @tool is :left_pan | :right_pan and @notice is some(:hinted(:marks_set | :hopeless)) {
+  claim if old @tool is :left_pan | :right_pan
+      and @notice is some(:hinted(:marks_set | :hopeless)) {
     @tool == old @tool or @game.weighings_left() == 0
   }
 
@@ -189,7 +197,7 @@ pub fn Bench.hint(edit self) {
     @load = strategy.best_load(statuses)
   }
 
-  @choose(if hint is :solved { :accusing(:nobody) } else { :left_pan })
+  @choose(tool_after(hint, @tool))
   (@marks, @used_hint, @notice) = (statuses, true, :hinted(hint))
 }
 

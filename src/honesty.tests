@@ -416,19 +416,25 @@ fn Match.check_hints(edit self) {
   first = @player.sees("?{if statuses[0] is :genuine { "+" } else { "=" }}a?")
   expect first.row("marks").cells
     == statuses.map(status => if status is :genuine { "=" } else { survivor_sign(status) })
+  letters = if done < @puzzle.weighings {
+    "Type letters to load the LEFT pan, then Space for the right."
+  } else {
+    "Which coin do you ACCUSE? Press its letter."
+  }
+
   if culprits == 1 {
     expect first.message()
       == "Your marks now show the only explanation. Press that coin's letter to ACCUSE it."
     expect @player.says("b") == "Is coin b heavy (+) or light (-)?"
   } else if is_winnable(culprits, @puzzle.weighings - done) {
     expect first.message()
-      == "Your marks now match the record, and you can still win. Press ? again to see how."
+      == "Your marks now match the record, and you can still win. Press ? again to see how. {letters}"
     second = @player.sees("?")
-    expect second.message() == "This weighing keeps your sure win. Press Enter to try it."
+    expect second.message() == "This weighing keeps your sure win. Press Enter to try it. {letters}"
     @check_keeps_win(second.balance().load, done)
   } else {
     expect first.message()
-      == "Your marks now match the record. Too many suspects are left for you to win."
+      == "Your marks now match the record. Too many suspects are left for you to win. {letters}"
     expect @player.says("?") == first.message()
   }
 }

@@ -37,6 +37,13 @@ test "Backspace undoes a hint after the last weighing, when the game is asking f
   expect player.press(backspace) == before
 }
 
+test "Backspace brings back the accusation that a hint dropped, and says what letters now do" {
+  var player = Player(:dozen, (60, 22))
+  before = player.says(each("!a", "!a+"))
+  expect player.says("?{backspace}") == "{before} To ACCUSE another coin, press its letter."
+  expect player.says("b") == "Is coin b heavy (+) or light (-)?"
+}
+
 table Mode | key: Str {
   left     | "\x1b[D"
   right    | "\x1b[C"

@@ -37,7 +37,9 @@ pub fn during_play(bench: Bench) -> Text {
   match bench.notice {
     some(:refused(reason)) => "{refusal_text(reason)} {prompt(bench)}"
     some(:weighed(tilt)) => "{result_text(tilt)} {prompt(bench)}"
-    some(:hinted(hint)) => hint_text(hint)
+    some(:hinted(:solved)) => hint_text(:solved)  // This one says what letters do by itself.
+    some(:hinted(hint)) => "{hint_text(hint)} {prompt(bench)}"
+    some(:accusation_resumed) => "{prompt(bench)} To ACCUSE another coin, press its letter."
     none => prompt(bench)
   }
 }
