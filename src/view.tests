@@ -171,6 +171,25 @@ test "the beam swings after a weighing, and then the screen is still" {
   expect player.press("") != start and player.session.next_timeout() is none
 }
 
+test "a game that's started during a swing opens level and still, and its first weighing swings" {
+  var player = Player.at_menu()
+  _ = player.sees("3ab cd\r!e+\r\r")
+  opening = player.press(" " + each("r", "n", "+", "{escape}2"))
+  for _ in 0..drawing.swing_frames {
+    player.session.advance(frame_time)
+    expect player.press("") == opening
+  }
+
+  expect player.sees("").balance().tilt is :level
+  released = player.press("a b\r")
+  for _ in 0..4 {
+    player.session.advance(frame_time)
+    _ = player.frame()
+  }
+
+  expect player.press("") != released
+}
+
 test "a window that's too small says so, and the game is there when it grows" {
   var player = Player(:mint)
   before = player.press("ab M")
