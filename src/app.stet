@@ -45,7 +45,16 @@ pub spec fn are_added_coins_harmless(before: App, state: App) -> Bool {
   game.coins == game.puzzle.listed_coins or identical(state.awards, before.awards)
 }
 
+// The beam is at rest when there's no weighing to show: before a game's first, and at the start of
+// a replay.
+pub spec fn is_empty_balance_still(state: App) -> Bool {
+  is_empty = state.bench.game.record.size == 0 or state.screen is :replay(0)
+  state.frames_done == swing_frames or not is_empty
+}
+
 pub fn App.new(seed: Int) -> App {
+  claim is_empty_balance_still(result)
+
   App { bench: Bench.new(:pocket, Puzzle.pocket.listed_coins), rng: random.new(seed) }
 }
 

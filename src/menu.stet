@@ -2,7 +2,7 @@
 import unicode
 import extra/term_ui as ui
 import extra/tui { Run, Style, wrap }
-import ./app { App, Award, is_practice_harmless }
+import ./app { App, Award, is_empty_balance_still, is_practice_harmless }
 import ./bench { has_work_to_lose }
 import ./drawing
 import ./game { Game, Puzzle }
@@ -32,6 +32,7 @@ pub fn show(edit state: App, selected: Puzzle, columns: Size, rows: Size) {
     or (old state.pending is not none and ui.is_pressed(:char('y'), _, _) returned true)
 
   claim is_practice_harmless(old state, state)
+  claim if is_empty_balance_still(old state) { is_empty_balance_still(state) }
 
   has_balance = rows - rows_of_words(columns) >= drawing.min_rows
   if not has_balance { ui.spacer() }

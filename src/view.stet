@@ -1,7 +1,7 @@
 // What the screen shows, and what each key does.
 import extra/term_ui as ui
 import extra/tui { Style }
-import ./app { App, are_added_coins_harmless, is_practice_harmless }
+import ./app { App, are_added_coins_harmless, is_empty_balance_still, is_practice_harmless }
 import ./balance { Weighing }
 import ./bench { Bench }
 import ./drawing
@@ -21,6 +21,7 @@ const frame_time = 33ms
 pub fn show(edit state: App) {
   claim is_practice_harmless(old state, state)
   claim are_added_coins_harmless(old state, state)
+  claim if is_empty_balance_still(old state) { is_empty_balance_still(state) }
 
   ui.with_size((columns, rows) => {
     needed = columns_needed(state)
@@ -39,6 +40,7 @@ fn columns_needed(state: App) -> Int {
 
 fn screen(edit state: App, columns: Size, rows: Size) {
   claim is_practice_harmless(old state, state)
+  claim if is_empty_balance_still(old state) { is_empty_balance_still(state) }
 
   if state.is_swinging() and ui.every("swing", frame_time) { state.advance_swing() }
   if state.screen is not :menu(_) { title_bar(state.bench.game) }
@@ -112,6 +114,7 @@ fn verdict_screen(edit state: App, verdict: Verdict) {
 
 fn replay_screen(edit state: App, done: Size) {
   claim is_practice_harmless(old state, state)
+  claim if is_empty_balance_still(old state) { is_empty_balance_still(state) }
 
   game = state.bench.game
   scale(game.record[..done].last(), review.statuses_after(game, done), state.frames_done)
@@ -139,6 +142,7 @@ fn replay_screen(edit state: App, done: Size) {
 // `shown` is the step of the replay. The verdict counts as the last one.
 fn after_game_keys(edit state: App, shown: Size) {
   claim is_practice_harmless(old state, state)
+  claim if is_empty_balance_still(old state) { is_empty_balance_still(state) }
 
   // Neither r nor p changes the coins.
   claim if state.bench.game.coins != old state.bench.game.coins {
