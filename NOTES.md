@@ -18,6 +18,7 @@
 12. A game with added coins never earns or changes a star.
 13. Retry, practice and the replay always have just the coins of the game that they came from.
 14. While I play, no key changes what letters do unless the screen then says what they do.
+15. An empty balance is always level and still.
 
 ## Other rules
 - The "hardest puzzle" is the result that leaves the most explanations. Tied results are equally likely.

@@ -83,6 +83,7 @@ pub fn App.keep_game(edit self) { @pending = none }
 
 pub fn App.replace_game(edit self, puzzle: Puzzle, coins: CoinCount) {
   (@screen, @bench, @original, @pending) = (:game, Bench.new(puzzle, coins), none, none)
+  @frames_done = swing_frames
 }
 
 // The screen has a real game of this puzzle with this many coins, in which nothing has been done.
