@@ -1,7 +1,7 @@
 # Notes
 
 ## Open questions
-- Should `+` do anything when one more coin couldn't be won? The ticket asks for the same allowance, but no method is sure to find the false coin and its fault among 4 coins in 2 weighings, 13 in 3 or 40 in 4. Rule 5 and SPEC.md forbid such a game, so after 3, 12 or 39 coins `+` isn't offered and does nothing. That includes Pocket change, The classic dozen and The royal mint as listed. The other way would be to allow one more weighing there.
+None.
 
 ## Rules that must always hold
 1. The scale never lies: some false coin always explains every result so far.
@@ -37,6 +37,7 @@
 - Before a practice game's verdict, `/` goes round the results that tied for hardest in the latest weighing: left pan sank, level, right pan sank. It brings back the marks that I weighed with, and Backspace doesn't undo it.
 - After a practice game's verdict, `o` brings back the real game, at its verdict. Starting a real game, by `r`, `n` or the menu, forgets that one.
 - After practice of a game with added coins, `r` starts a real game with those coins. A win in that practice gives practice as its reason for earning no star.
+- After a real game of 3, 12 or 39 coins, `+` starts no game, and says that no method is sure to win with one more, giving that count of coins and the weighings. That takes the place of the verdict's or the replay's message until I press another key that does something, and that key does its usual job.
 - The key rows leave out a key that would do nothing or be refused, so "Enter weigh" shows only with even, loaded pans. The menu says "Enter play" and "q quit" even when it will ask first.
 - The window has to be at least 60 by 22, and wider for more than 26 coins: from 61 columns for 27, to 77 for 39. A smaller one says so, and the game waits. The menu leaves out its balance when there's no room for it.
 - Quitting exits with 0, Ctrl-C with 130, and having no terminal with 1.
