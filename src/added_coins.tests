@@ -1,6 +1,9 @@
 // Examples of games with added coins, played by their keys.
 import ./model
-import ./player { Player, backspace, escape, keys_to_accuse, keys_to_add_coins, right_arrow }
+import ./player {
+  Player, backspace, escape, keys_to_accuse, keys_to_add_coins, left_arrow, right_arrow,
+  smallest_window,
+}
 
 fn offers_coin(edit player: Player) -> Bool { player.sees("").offers().has(("+", "one more coin")) }
 
@@ -88,13 +91,54 @@ test "+ works after a win, and an unaided win with the added coin doesn't better
   expect player.press(escape).contains("5 coins, 3 weighings ☆ won with hints")
 }
 
-test "+ isn't offered, and does nothing, when one more coin couldn't be won" {
-  (digit, added, coins) =
-    each((1, 0, 3), (2, 7, 12), (3, 3, 12), (4, 0, 12), (5, 21, 39), (6, 13, 39), (7, 0, 39))
-  var player = Player.at_menu()
-  shown = player.press("{digit}{keys_to_add_coins(added)}!a+\r{each("", "\r")}")
-  expect shown.contains(": {coins} coins")
-  expect not offers_coin(edit player) and player.press("+") == shown
+test "+ isn't offered, and only says why, when one more coin couldn't be won" {
+  (digit, added, coins, weighings) = each(
+    (1, 0, 3, 2),
+    (2, 7, 12, 3),
+    (3, 3, 12, 3),
+    (4, 0, 12, 3),
+    (5, 21, 39, 4),
+    (6, 13, 39, 4),
+    (7, 0, 39, 4),
+  )
+  var player = Player.at_menu(each(smallest_window(coins), (80, 24)))
+  before = player.sees("{digit}{keys_to_add_coins(added)}!a+\r{each("", "\r")}")
+  (bench, screen) = (copy player.state.bench, player.state.screen)
+  expect before.title().contains(": {coins} coins") and not offers_coin(edit player)
+  after = player.sees("+")
+  expect after.message()
+    == "No method is sure to win with {coins + 1} coins in {weighings} weighings."
+  expect after.title() == before.title() and after.offers() == before.offers()
+  expect player.state.bench == bench and player.state.screen == screen
+}
+
+test "the reason stays until a key does something, and that key does its usual job" {
+  var player = Player(:dozen, (60, 22)), usual = Player(:dozen, (60, 22))
+  played = each("!a+\r", "a b\r!a+\r") + each("", "\r", "\r ")
+  _ = usual.sees(played)
+  _ = player.sees("{played}+")
+  (before, refused) = (usual.press(""), player.press(""))
+  expect refused != before and player.press("+") == refused
+
+  key = each("\r", " ", left_arrow, right_arrow, backspace, escape, "p", "o", "r", "n", "x")
+  after = usual.press(key)
+  expect player.press(key) == if after == before { refused } else { after }
+  expect player.press(escape) == usual.press(escape) and player.press(escape) == usual.press(escape)
+}
+
+test "the reason outlasts the swing of the beam, and q still quits" {
+  var player = Player()
+  _ = player.press("a b\r!a+\r+")
+  player.session.advance(1s)
+  expect player.state.is_swinging() and player.says("").starts_with("No method")
+  _ = player.press("q")
+  expect player.session.has_quit()
+}
+
+test "+ says nothing after practice, even at the limit" {
+  var player = Player()
+  shown = player.press("!a+\rp!a+\r{each("", "\r")}")
+  expect player.press("+") == shown
 }
 
 test "the coin after z is A" {

@@ -17,12 +17,14 @@ pub type Request = start(Puzzle) | quit
 pub type Award = hinted | unaided
 
 pub type App {
-  pub screen: Screen = :menu(:pocket),
+  pub readonly screen: Screen = :menu(:pocket),
   pub bench: Bench,
   // While the bench has a practice game, the real game that it came from.
   pub readonly original: Bench? = none,
   // What the menu is asking about, until the player answers.
   pub readonly pending: Request? = none,
+  // Whether the screen is saying why no coin can be added.
+  pub readonly is_coin_refused: Bool = false,
   // The best win at each puzzle since the program started.
   pub readonly awards: Map<Puzzle, Award> = Map(),
   // How much of the beam's latest swing has been shown.
@@ -58,7 +60,12 @@ pub fn App.new(seed: Int) -> App {
   App { bench: Bench.new(:pocket, Puzzle.pocket.listed_coins), rng: random.new(seed) }
 }
 
-pub fn App.open_menu(edit self) { (@screen, @pending) = (:menu(@bench.game.puzzle), none) }
+// A question or a refusal lasts only as long as the screen that it's on.
+pub fn App.go_to(edit self, screen: Screen) {
+  (@screen, @pending, @is_coin_refused) = (screen, none, false)
+}
+
+pub fn App.open_menu(edit self) { @go_to(:menu(@bench.game.puzzle)) }
 
 // If a game is under way, the puzzle has to wait for the player's answer.
 pub fn App.start(edit self, puzzle: Puzzle) {
@@ -82,8 +89,8 @@ pub fn App.ask_to_quit(edit self) { @pending = :quit }
 pub fn App.keep_game(edit self) { @pending = none }
 
 pub fn App.replace_game(edit self, puzzle: Puzzle, coins: CoinCount) {
-  (@screen, @bench, @original, @pending) = (:game, Bench.new(puzzle, coins), none, none)
-  @frames_done = swing_frames
+  (@bench, @original, @frames_done) = (Bench.new(puzzle, coins), none, swing_frames)
+  @go_to(:game)
 }
 
 // The screen has a real game of this puzzle with this many coins, in which nothing has been done.
@@ -113,11 +120,17 @@ pub fn App.add_coin(edit self) {
   spec game = old @bench.game
   claim if game.can_add_coin() {
     has_fresh_game(self, game.puzzle, game.coins + 1)
+  } else if game.verdict is not none and not game.is_practice {
+    identical(self, App { ..old self, is_coin_refused: true })
   } else {
     identical(self, old self)
   }
 
-  if @bench.game.can_add_coin() { @replace_game(@bench.game.puzzle, @bench.game.coins + 1) }
+  if @bench.game.can_add_coin() {
+    @replace_game(@bench.game.puzzle, @bench.game.coins + 1)
+  } else if @bench.game.verdict is not none and not @bench.game.is_practice {
+    @is_coin_refused = true
+  }
 }
 
 // `shown` is the step of the replay that's on the screen.
@@ -126,14 +139,16 @@ pub fn App.practice(edit self, shown: Size) {
   claim @bench.game.coins == old @bench.game.coins
 
   if not @bench.game.is_practice { @original = @bench }
-  (@screen, @bench, @frames_done) = (:game, @bench.practice(shown), swing_frames)
+  (@bench, @frames_done) = (@bench.practice(shown), swing_frames)
+  @go_to(:game)
 }
 
 pub fn App.leave_practice(edit self) {
   claim @bench == (old @original else old @bench) and @original is none
 
   original = @original.take() else return
-  (@screen, @bench, @frames_done) = (:game, original, swing_frames)
+  (@bench, @frames_done) = (original, swing_frames)
+  @go_to(:game)
 }
 
 // Shows the game as it stood after this many weighings, if it had that many.
@@ -141,7 +156,7 @@ pub fn App.replay(edit self, done: Int) {
   claim @bench == old @bench
 
   if not 0 <= done <= @bench.game.record.size { return }
-  @screen = :replay(done)
+  @go_to(:replay(done))
   @frames_done = if done == 0 { swing_frames } else { 0 }
 }
 

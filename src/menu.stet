@@ -99,10 +99,10 @@ fn offer_puzzles(edit state: App, selected: Puzzle) {
     if ui.is_pressed(:char(Char("123456789"[index]))) { state.start(puzzle) }
   }
 
-  if ui.is_pressed(:up) { state.screen = :menu(selected.moved(-1)) }
-  if ui.is_pressed(:down) { state.screen = :menu(selected.moved(1)) }
+  if ui.is_pressed(:up) { state.go_to(:menu(selected.moved(-1))) }
+  if ui.is_pressed(:down) { state.go_to(:menu(selected.moved(1))) }
   if ui.is_pressed(:enter) { state.start(selected) }
-  if ui.is_pressed(:escape) { state.screen = :game }
+  if ui.is_pressed(:escape) { state.go_to(:game) }
   if ui.is_pressed(:char('q')) {
     if state.bench.is_under_way() { state.ask_to_quit() } else { ui.quit() }
   }

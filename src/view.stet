@@ -103,7 +103,8 @@ fn verdict_screen(edit state: App, verdict: Verdict) {
     height: :fixed(ledger.height(game)),
     (edit frame) => ledger.draw_verdict(edit frame, game, verdict),
   )
-  message(words.verdict_text(game, verdict), if game.is_won() { look.success } else { look.strong })
+  style = if game.is_won() { look.success } else { look.strong }
+  after_game_message(state, words.verdict_text(game, verdict), style)
   look.key_row([
     ("Enter", "watch the replay"),
     ("p", words.practice_action(game, game.record.size)),
@@ -123,7 +124,8 @@ fn replay_screen(edit state: App, done: Size) {
     (edit frame) => ledger.draw_replay(edit frame, game, done),
   )
   is_slip = review.slip(game)?.step(game) == done
-  message(words.replay_text(game, done), if is_slip { look.alarm } else { look.plain })
+  style = if is_slip { look.alarm } else { look.plain }
+  after_game_message(state, words.replay_text(game, done), style)
   look.key_row([
     ("←", if done > 0 { "back" } else { none }),
     ("→", if done < game.record.size { "forward" } else { none }),
@@ -135,8 +137,16 @@ fn replay_screen(edit state: App, done: Size) {
     state.replay(done + 1)
   }
 
-  if ui.is_pressed(:enter) { state.screen = :game }
+  if ui.is_pressed(:enter) { state.go_to(:game) }
   after_game_keys(edit state, done)
+}
+
+fn after_game_message(state: App, usual: Str, style: Style) {
+  if state.is_coin_refused {
+    message(words.coin_limit_text(state.bench.game), look.alarm)
+  } else {
+    message(usual, style)
+  }
 }
 
 // `shown` is the step of the replay. The verdict counts as the last one.

@@ -108,6 +108,10 @@ pub fn verdict_text(game: Game, verdict: Verdict) -> Text {
   "You lose. {excuse} I say {charge(shown)}, and that fits every result."
 }
 
+pub fn coin_limit_text(game: Game) -> Text {
+  "No method is sure to win with {game.coins + 1} coins in {game.puzzle.weighings} weighings."
+}
+
 fn suspects_after(game: Game, done: Size) -> Text {
   suspects.count(review.statuses_after(game, done)).with_noun("suspect", "suspects")
 }

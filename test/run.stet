@@ -65,7 +65,8 @@ fn main() {
     ("6!a+\r", "+ one more coin"),
     ("+!a+\r".repeat(12) + "+", "The treasury: 39 coins"),
     ("??\r??\r??\r??\ra+\r", "watch the replay"),
-    ("+\r", "78 left"),
+    ("+", "No method is sure to win with 40 coins in 4 weighings."),
+    ("\r", "78 left"),
   ])
 
   terminal.add("q".bytes)
