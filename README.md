@@ -18,8 +18,10 @@ Each coin is a letter. Press `4` for the classic dozen, type `abcd efgh` and pre
 | Enter | Weighs. If the weighing is refused, that ends any marking |
 | `+`, `-` or `=`, then letters | Marks coins as maybe heavy, maybe light or genuine. Space goes back to the pans |
 | `!`, a letter, `+` or `-`, Enter | Accuses that coin of being heavy or light, which ends the game |
-| `?` | Puts your marks right. If they're right already, it loads a winning weighing |
-| Esc | Opens the menu, where `q` quits. Once you've weighed, starting a puzzle there asks before it abandons your game: `y` agrees, and `n` or Esc keeps it |
+| `?` | Puts your marks right, and leaves you on the pan that you're loading. If they're right already, it loads a winning weighing. Either way, it says what letters now do |
+| Esc | Opens the menu, where `q` quits. If your game is under way, quitting or starting a puzzle there asks first: `y` agrees, and `n` or Esc keeps your game. Any other letter also declines to quit |
+
+A game is *under way* if it has no verdict, and is practice or has a weighing, a coin on a pan, a mark other than ±, or added coins. Ctrl-C always quits at once.
 
 The two rows at the bottom of the screen say what the keys do at that moment.
 
@@ -35,12 +37,12 @@ You keep the weighings and results up to that step, and the marks that you had w
 | `/` | Before a practice game's verdict | Changes the latest result to the next that tied with it for hardest, if any did: left pan sank, level, right pan sank. It costs no weighing, and drops whatever you've loaded, marked or begun to accuse since you weighed |
 | `p` | After any verdict | Practices from this game's steps |
 | `o` | After a practice game's verdict | Drops the practice, and brings back the real game at its verdict |
-| `r`, `n` | After any verdict | Starts a real game of this puzzle with the same coins, or of the next listed puzzle |
+| `r`, `n` | After any verdict | Starts a real game of this puzzle with the same coins, or of the next listed puzzle. After The royal mint, `n` starts Pocket change |
 
 ## One more coin
 To see whether your method stretches, press `+` at a real game's verdict or in its replay, after a win or a loss. That starts a new real game with one more coin and the same allowance of weighings, such as "The purse: 6 coins". You can do it again after that game. After a practice game, `+` does nothing, so press `o` first.
 
-`+` stops at 3 coins for 2 weighings, 12 for 3 and 39 for 4, because no method is sure to win with more. So The purse and The till go up to 12 coins, and The strongbox and The treasury to 39, while the other three puzzles are at their limits already. The key row says "+ one more coin" just when it works.
+`+` stops at 3 coins for 2 weighings, 12 for 3 and 39 for 4, because no method is sure to win with more. So The purse and The till go up to 12 coins, and The strongbox and The treasury to 39, while the other three puzzles are at their limits already. The key row says "+ one more coin" just when it works, and at a limit `+` tells you why it doesn't.
 
 A game with added coins has the usual opponent, hints, replay and practice, but earns no star. `r` keeps its coins, while `n` and the menu start a puzzle with the coins that are listed. More than 26 coins need more than 60 columns, and if your window is too narrow, the game says so and waits.
 
@@ -59,8 +61,9 @@ An *explanation* is a coin and a fault, heavy or light, that fit every result so
 - A refused weighing has a true reason, costs nothing, keeps your pans and marks, and ends any marking.
 - You win exactly when you name the only explanation left. Otherwise you're answered with a different one, which has another coin whenever one fits.
 - Results and verdicts are never taken back, except that practice can change its latest result before the verdict. A hint stays counted as used.
-- A hint sets your marks to what the record shows. It's right about whether one explanation is left, or the win is sure or gone, and a weighing that it loads keeps the win.
-- The menu replaces a game that has a weighing and no verdict only if you answer `y` to its question. Quitting doesn't ask, and loses the game.
+- A hint sets your marks to what the record shows. It's right about whether one explanation is left, or the win is sure or gone, and a weighing that it loads keeps the win. One that only sets your marks, or says that the win is gone, leaves you on the pan that you're loading.
+- The menu quits or replaces a game that's under way only if you answer `y` to its question. Ctrl-C doesn't ask, and loses the game.
+- No swing of the beam is running while a game's record is empty, or at the start of a replay. That the balance is then drawn level is only tested.
 
 **The replay**
 - Each step has exactly the explanations that were left at that point.
@@ -82,7 +85,7 @@ An *explanation* is a coin and a fault, heavy or light, that fit every result so
 - Retry, practice and the replay have just the coins of the game that they came from.
 
 **Where the proofs stop.** They cover what the game works out, and don't rule out a panic (see the last section). These are only tested:
-- Everything that's drawn or said, including the menu's question and which keys are offered.
+- Everything that's drawn or said, including the menu's questions, what letters do, why `+` starts no game, and which keys are offered.
 - That each key does its job, such as `+` adding the coin, `r` retrying, `p` practicing from the step on the screen, `o` going back, and `/` reaching every tied result in order.
 - Which marks come back in practice.
 - That a win at a listed puzzle earns its star, and which star.
@@ -90,7 +93,7 @@ An *explanation* is a coin and a fault, heavy or light, that fit every result so
 
 ## What's only tested
 - **The screen.** src/honesty.tests plays chosen and generated games by their keys, with and without added coins, in three sizes of window, and reads the screen as a player would. It checks the balance, the record, the opponent's words, the hints, the verdict and every step of the replay against each other, and against a slow model that weighs in grams. Advice is read back from the screen and tried on that model. It does the same for practice after practice, with marks and `/` along the way, and then checks that `o` brings back the real game. Every count that `+` can reach is won, retried and replayed in its smallest window.
-- **What the screen says of the keys.** src/promises.tests reads the key rows, and what the message says of letters, in each mode and after generated keys. It presses each key on a copy of the game, and checks that it does what was said.
+- **What the screen says of the keys.** src/promises.tests reads the key rows, and what the message says of letters, in each mode and after generated keys. It presses each key on a copy of the game, and checks that it does what was said. It also tries every key during play, and if one changes what letters do, the message has to say what they now do.
 - **The layout.** The chains are checked to be clear of every number of coins, and in generated window sizes. The menu is checked for holes in 42 sizes.
 - **Ties** are seen to go different ways within a game, between games and between runs, and each way about as often.
 - **Backspace** is tried on generated runs of letters and hints, and has to bring back each earlier screen.

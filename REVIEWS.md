@@ -33,3 +33,5 @@ The four points above are still open. None of these breaks a stated rule.
 3. **In a narrow record, only color says which pan a level weighing's coins were on.** At 80 by 24 with NO_COLOR, `6`, `abc def`, Enter records `= = = = = =`. It's the same for the classic dozen at 60 columns. No deduction needs the pans there.
 4. **`n` after The royal mint starts Pocket change.** `7`, `!a+`, Enter, `n` shows it. The key row says "next puzzle", and neither README.md nor NOTES.md says that the list wraps around.
 5. **A new game can open with its empty balance swinging.** `4`, `ab cd`, Enter, `!e+`, Enter, Enter, Space and at once `r` carries the replay's swing into the new game. It's level within about a second.
+
+The ticket "Five keys that catch me out" has since settled all nine of these points.
