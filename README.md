@@ -61,7 +61,7 @@ An *explanation* is a coin and a fault, heavy or light, that fit every result so
 - A refused weighing has a true reason, costs nothing, keeps your pans and marks, and ends any marking.
 - You win exactly when you name the only explanation left. Otherwise you're answered with a different one, which has another coin whenever one fits.
 - Results and verdicts are never taken back, except that practice can change its latest result before the verdict. A hint stays counted as used.
-- A hint sets your marks to what the record shows. It's right about whether one explanation is left, or the win is sure or gone, and a weighing that it loads keeps the win. One that only sets your marks, or says that the win is gone, leaves you on the pan that you're loading.
+- A hint sets your marks to what the record shows. It's right about whether one explanation is left, or the win is sure or gone, and a weighing that it loads keeps the win. While a weighing is left, one that only sets your marks, or says that the win is gone, leaves you on the pan that you're loading.
 - The menu quits or replaces a game that's under way only if you answer `y` to its question. Ctrl-C doesn't ask, and loses the game.
 - No swing of the beam is running while a game's record is empty, or at the start of a replay. That the balance is then drawn level is only tested.
 
