@@ -21,23 +21,30 @@ None.
 15. An empty balance is always level and still.
 
 ## Other rules
-- The "hardest puzzle" is the result that leaves the most explanations. Tied results are equally likely.
-- Each puzzle allows the fewest weighings that make a win certain. All seven are open from the start.
-- A weighing with uneven or empty pans is refused, and costs nothing. A refusal ends any marking as Space does, keeps the marks and pans, and says what letters now do. With no weighings left, it asks for the accusation.
-- There's one accusation in a game, and it can be made at any time. After the last weighing, the game asks for it.
-- If only the accused coin is still suspected, and it could be heavy or light, the accusation fails, and is answered with the same coin's other fault.
-- Marks are the player's own notes, and have no say in the verdict. A hint overwrites them, and says so if the win is gone. Backspace brings them back, but the hint still counts as used.
-- A hint that only puts my marks right, or says that the win is gone, leaves me on the pan that I'm loading. With one explanation or no weighing left, a hint asks for the accusation, and otherwise it goes to the left pan. Every hint says what letters now do, and so does a Backspace that brings back the accusation that a hint dropped.
-- The menu shows ★ for a puzzle that was won unaided, and ☆ for one won only with hints. Nothing is saved between runs.
-- In the menu, Esc goes back to the current game. Alt with a key counts as Esc and then that key.
-- With a game under way, `q` in the menu asks whether to quit, names the game, and says if it's practice. `y` quits, Ctrl-C quits at once, and Esc or any other letter, even `q` or `Y`, leaves the menu as it was. Other keys do nothing. With no game under way, and at a verdict or in a replay, `q` quits at once.
-- A game is under way when it has no verdict, and is practice or has a weighing, a coin on a pan, a mark other than ±, or added coins. Starting a puzzle from the menu then first asks whether to abandon that game, names it, and says if it's practice. `y` starts the puzzle, `n` or Esc leaves the menu as it was, Ctrl-C quits, and other keys do nothing.
-- After a verdict, `p` practices from the latest step, up to the one shown, that had a sure win and a weighing left. My marks are those that I had at my next weighing or accusation from there.
-- A practice game starts with nothing loaded. Until I load a coin, the balance shows the last carried weighing at rest, as it does between the weighings of a real game.
-- Before a practice game's verdict, `/` goes round the results that tied for hardest in the latest weighing: left pan sank, level, right pan sank. It brings back the marks that I weighed with, and Backspace doesn't undo it.
-- After a practice game's verdict, `o` brings back the real game, at its verdict. Starting a real game, by `r`, `n` or the menu, forgets that one.
-- After practice of a game with added coins, `r` starts a real game with those coins. A win in that practice gives practice as its reason for earning no star.
-- After a real game of 3, 12 or 39 coins, `+` starts no game, and says that no method is sure to win with one more, giving that count of coins and the weighings. That takes the place of the verdict's or the replay's message until I press another key that does something, and that key does its usual job.
-- The key rows leave out a key that would do nothing or be refused, so "Enter weigh" shows only with even, loaded pans. The menu says "Enter play" and "q quit" even when it will ask first.
+**Playing**
+- All seven puzzles are open from the start.
+- A refused weighing keeps my pans and marks, ends any marking, and says what letters now do. With no weighings left, it asks for the accusation.
+- If only the accused coin is still suspected, and it could be heavy or light, the accusation is answered with that coin's other fault.
+- Backspace brings back the marks that a hint overwrote, but the hint still counts as used.
+- With one explanation or no weighing left, a hint asks for the accusation. Otherwise, one that only puts my marks right, or says that the win is gone, leaves me on the pan that I'm loading, and any other goes to the left pan.
+- Every hint says what letters now do, and so does a Backspace that brings back the accusation that a hint dropped.
+
+**The menu**
+- It shows my best win at each puzzle, and Esc goes back to the current game.
+- A game is *under way* when it has no verdict, and is practice or has a weighing, a coin on a pan, a mark other than ±, or added coins.
+- The menu asks before it quits or replaces a game just when that game is under way. The question names the game, and says if it's practice. `y` agrees, and `n` or Esc leaves the menu as it was. Any other letter, even `q` or `Y`, also declines to quit. Other keys do nothing, apart from Ctrl-C.
+
+**Practice and added coins**
+- Practice starts with nothing loaded, the last carried weighing at rest on the balance, and the marks that I had at my next weighing or accusation from that step.
+- `/` goes round the tied results in this order: left pan sank, level, right pan sank. It brings back the marks that I weighed with, and drops whatever I've loaded or begun to accuse since. Backspace doesn't undo it.
+- Starting a real game, by `r`, `n` or the menu, forgets the one that `o` would have brought back.
+- `n` and the menu start a puzzle with its listed coins.
+- A win in practice with added coins gives practice as its reason for earning no star.
+- After a practice game, `+` does nothing.
+- When `+` refuses a coin, it gives the count of coins and the weighings that no method is sure to win with. That takes the place of the verdict's or the replay's message until I press another key that does something, and that key does its usual job.
+
+**The terminal**
+- The key rows leave out a key that would do nothing or be refused, so "Enter weigh" shows only with even, loaded pans.
+- Alt with a key counts as Esc and then that key.
 - The window has to be at least 60 by 22, and wider for more than 26 coins: from 61 columns for 27, to 77 for 39. A smaller one says so, and the game waits. The menu leaves out its balance when there's no room for it.
 - Quitting exits with 0, Ctrl-C with 130, and having no terminal with 1.
