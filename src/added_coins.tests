@@ -135,6 +135,17 @@ test "the reason outlasts the swing of the beam, and q still quits" {
   expect player.session.has_quit()
 }
 
+test "the reason outlasts a window that's too small, in which r and q do nothing" {
+  var player = Player.at_menu()
+  _ = player.press("4!a+\r+")
+  player.session.resize((40, 10))
+  expect player.press("") == player.press("rq") and not player.session.has_quit()
+  player.session.resize((80, 24))
+  expect player.says("") == "No method is sure to win with 13 coins in 3 weighings."
+  expect player.sees("r").title() == "The classic dozen: 12 coins 3 weighings left ●●●"
+  expect player.says("").contains("load the LEFT pan")
+}
+
 test "+ says nothing after practice, even at the limit" {
   var player = Player()
   shown = player.press("!a+\rp!a+\r{each("", "\r")}")

@@ -2,6 +2,15 @@ import ./player { Player, backspace, down_arrow, escape, left_arrow, right_arrow
 
 const question = "Abandon your game of The classic dozen?"
 
+test "the first menu ignores other digits, has Pocket change behind it, and wraps around" {
+  var player = Player.at_menu()
+  listing = player.press("")
+  for key in ["0", "8", "9"] { expect player.press(key) == listing }
+  expect player.press(escape).starts_with("Pocket change: 3 coins")
+  expect player.press("{escape}{up_arrow}\r").starts_with("The royal mint: 39 coins")
+  expect player.press("{escape}{down_arrow}\r").starts_with("Pocket change: 3 coins")
+}
+
 test "the menu asks before it abandons a game, and n brings the game back" {
   var player = Player.at_menu(each((60, 22), (80, 24)))
   _ = player.sees("4abcd efgh\r+ab")

@@ -103,6 +103,13 @@ test "o does nothing after a real game, even one that followed practice" {
   expect offer(edit player, "o") is none and player.press("o") == shown
 }
 
+test "after a practice game's verdict, the menu starts a puzzle at once and forgets the real game" {
+  var player = Player.at_menu()
+  expect player.press("2!a+\rp!b+\r{escape}3").starts_with("The till: 9 coins")
+  verdict = player.press("!a+\r")
+  expect offer(edit player, "o") is none and player.press("o") == verdict
+}
+
 test "r and n start real games after practice" {
   (key, title) = each(("r", "The purse: 5 coins"), ("n", "The till: 9 coins"))
   var player = lost_purse()

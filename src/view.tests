@@ -30,6 +30,12 @@ test "Backspace undoes a mark, or a coin's leaving its pan, and moves no other c
   expect screen_after("{before}{slip}{backspace}") == screen_after(before)
 }
 
+test "Backspace brings back the pans that a hint replaced" {
+  var player = Player.at_menu()
+  expect player.press("2e?").contains("no. 1 L L R R · 2 against 2")
+  expect player.press(backspace).contains("no. 1 · · · · L 1 against 0")
+}
+
 test "Backspace undoes a hint after the last weighing, when the game is asking for a name" {
   var player = Player(:pocket)
   before = player.press("{solving_three}=abc ")
@@ -204,6 +210,16 @@ test "a sign and then letters mark coins, and the same again unmarks one" {
   expect screen.contains("marks + ± + - - = = ± ± ± ± ±") and screen.contains("1 against 0")
 }
 
+test "an arrow ends the marking or the accusation, and my pans and marks outlast both" {
+  var player = Player.at_menu()
+  expect player.press("4ab cd+e{right_arrow}f").contains("2 against 3")
+  expect player.press("!a+{left_arrow}g").contains("3 against 3")
+  expect player.press("!a+=b").contains("marks ± = ± ± + ±")
+  weighed = player.press("\r")
+  expect weighed.contains("no. 1 L= L= R= R= · R= L= · · · · · level")
+  expect weighed.contains("2 weighings left") and weighed.contains("marks ± = ± ± + ±")
+}
+
 test "marks have no say in the verdict" {
   expect screen_after("=bcdefghijkl+a!a+\r").contains("You lose")
 }
@@ -259,6 +275,14 @@ test "the replay lists the survivors of each step, and points to the slip" {
   expect player.says("\r").starts_with("You lose")
 }
 
+test "the menu goes back from the replay to the verdict, and the replay then starts afresh" {
+  var player = Player.at_menu()
+  expect player.says("4a b\r!c+\r\r{right_arrow}").starts_with("Your sure win slipped away here")
+  expect player.says(escape + escape).contains("I say coin d is heavy")
+  replay = player.sees("\r")
+  expect replay.is_current("start") and replay.message().contains("24 suspects")
+}
+
 test "the replay of a win finds no slip" {
   var player = Player(:pocket)
   _ = player.press(solving_three)
@@ -310,6 +334,15 @@ test "the menu shows the best win at each puzzle" {
     _ = player.press("1{keys}{solving_three}")
     expect player.press(player.deduction() + escape).contains("2 weighings {award} won")
   }
+}
+
+test "neither an earlier game's hint nor a later loss spoils an unaided win" {
+  var player = Player.at_menu()
+  expect player.press("1?{backspace}{escape}\r").starts_with("Pocket change: 3 coins")
+  _ = player.press(solving_three)
+  expect player.says(player.deduction()).starts_with("You win!")
+  expect player.says("r!a+\r").starts_with("You lose.")
+  expect player.press(escape).contains("Pocket change 3 coins, 2 weighings ★ won")
 }
 
 test "no keys can break the screen or cut off its words" (puzzle: Puzzle, choices: List<u8>) {
