@@ -109,7 +109,8 @@ test "+ isn't offered, and only says why, when one more coin couldn't be won" {
   expect after.message()
     == "No method is sure to win with {coins + 1} coins in {weighings} weighings."
   expect after.title() == before.title() and after.offers() == before.offers()
-  expect player.state.bench == bench and player.state.screen == screen
+  expect player.state.bench == bench
+  expect (screen, player.state.screen) is (:game(_), :game(_)) | (:replay(0, _), :replay(0, _))
 }
 
 test "the reason stays until a key does something, and that key does its usual job" {

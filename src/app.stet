@@ -7,24 +7,23 @@ import ./opponent
 import ./suspects { CoinCount }
 
 pub type Screen =
-  | menu(Puzzle)  // the one that's selected
-  | game
-  | replay(Size)  // how many weighings have been replayed
+  | menu(selected: Puzzle, question: Request?)
+  | game(Message)                // in play, or at its verdict
+  | replay(done: Size, Message)  // after `done` weighings
 
 // What the menu has been asked to do, at the cost of the game that's under way.
 pub type Request = start(Puzzle) | quit
 
+// What the verdict or the replay says: its own words, or why no coin can be added.
+pub type Message = usual | coin_limit
+
 pub type Award = hinted | unaided
 
 pub type App {
-  pub readonly screen: Screen = :menu(:pocket),
+  pub readonly screen: Screen = :menu(:pocket, none),
   pub bench: Bench,
   // While the bench has a practice game, the real game that it came from.
   pub readonly original: Bench? = none,
-  // What the menu is asking about, until the player answers.
-  pub readonly pending: Request? = none,
-  // Whether the screen is saying why no coin can be added.
-  pub readonly is_coin_refused: Bool = false,
   // The best win at each puzzle since the program started.
   pub readonly awards: Map<Puzzle, Award> = Map(),
   // How much of the beam's latest swing has been shown.
@@ -50,7 +49,7 @@ pub spec fn are_added_coins_harmless(before: App, state: App) -> Bool {
 // The beam is at rest when there's no weighing to show: before a game's first, and at the start of
 // a replay.
 pub spec fn is_empty_balance_still(state: App) -> Bool {
-  is_empty = state.bench.game.record.size == 0 or state.screen is :replay(0)
+  is_empty = state.bench.game.record.size == 0 or state.screen is :replay(0, _)
   state.frames_done == swing_frames or not is_empty
 }
 
@@ -60,43 +59,47 @@ pub fn App.new(seed: Int) -> App {
   App { bench: Bench.new(:pocket, Puzzle.pocket.listed_coins), rng: random.new(seed) }
 }
 
-// A question or a refusal lasts only as long as the screen that it's on.
-pub fn App.go_to(edit self, screen: Screen) {
-  (@screen, @pending, @is_coin_refused) = (screen, none, false)
+pub fn App.show_game(edit self) { @screen = :game(:usual) }
+
+pub fn App.open_menu(edit self) { @select(@bench.game.puzzle) }
+
+pub fn App.select(edit self, puzzle: Puzzle) { @screen = :menu(puzzle, none) }
+
+// The puzzle that the menu has selected, or would open on.
+fn App.selected(self) -> Puzzle {
+  if @screen is :menu(selected, _) { selected } else { @bench.game.puzzle }
 }
 
-pub fn App.open_menu(edit self) { @go_to(:menu(@bench.game.puzzle)) }
+pub fn App.ask(edit self, request: Request) { @screen = :menu(@selected(), request) }
+
+pub fn App.keep_game(edit self) { @select(@selected()) }
 
 // If a game is under way, the puzzle has to wait for the player's answer.
 pub fn App.start(edit self, puzzle: Puzzle) {
   claim if has_work_to_lose(old @bench) {
-    @bench == old @bench and @pending == :start(puzzle)
+    @bench == old @bench and @screen == :menu((old self).selected(), :start(puzzle))
   } else {
-    @bench == Bench.new(puzzle, puzzle.listed_coins) and @screen is :game
+    @bench == Bench.new(puzzle, puzzle.listed_coins) and @screen is :game(:usual)
   }
 
   claim is_practice_harmless(old self, self)
 
   if @bench.is_under_way() {
-    @pending = :start(puzzle)
+    @ask(:start(puzzle))
   } else {
     @replace_game(puzzle, puzzle.listed_coins)
   }
 }
 
-pub fn App.ask_to_quit(edit self) { @pending = :quit }
-
-pub fn App.keep_game(edit self) { @pending = none }
-
 pub fn App.replace_game(edit self, puzzle: Puzzle, coins: CoinCount) {
   (@bench, @original, @frames_done) = (Bench.new(puzzle, coins), none, swing_frames)
-  @go_to(:game)
+  @show_game()
 }
 
 // The screen has a real game of this puzzle with this many coins, in which nothing has been done.
 spec fn has_fresh_game(state: App, puzzle: Puzzle, coins: Int) -> Bool {
   (bench, game) = (state.bench, state.bench.game)
-  state.screen is :game
+  state.screen is :game(:usual)
     and game.puzzle == puzzle
     and game.coins == coins
     and not game.is_practice
@@ -116,12 +119,21 @@ pub fn App.retry(edit self) {
   @replace_game(@bench.game.puzzle, @bench.game.coins)
 }
 
+// The verdict or the replay now says why no coin can be added, and nothing else has changed.
+spec fn has_only_said_why(before: App, state: App) -> Bool {
+  identical(state, App { ..before, screen: state.screen }) and match before.screen {
+    :menu(_, _) => state.screen == before.screen
+    :game(_) => state.screen is :game(:coin_limit)
+    :replay(done, _) => state.screen == :replay(done, :coin_limit)
+  }
+}
+
 pub fn App.add_coin(edit self) {
   spec game = old @bench.game
   claim if game.can_add_coin() {
     has_fresh_game(self, game.puzzle, game.coins + 1)
   } else if game.verdict is not none and not game.is_practice {
-    identical(self, App { ..old self, is_coin_refused: true })
+    has_only_said_why(old self, self)
   } else {
     identical(self, old self)
   }
@@ -129,7 +141,15 @@ pub fn App.add_coin(edit self) {
   if @bench.game.can_add_coin() {
     @replace_game(@bench.game.puzzle, @bench.game.coins + 1)
   } else if @bench.game.verdict is not none and not @bench.game.is_practice {
-    @is_coin_refused = true
+    @show_coin_limit()
+  }
+}
+
+fn App.show_coin_limit(edit self) {
+  match @screen {
+    :menu(_, _) => {}
+    :game(_) => @screen = :game(:coin_limit)
+    :replay(done, _) => @screen = :replay(done, :coin_limit)
   }
 }
 
@@ -140,7 +160,7 @@ pub fn App.practice(edit self, shown: Size) {
 
   if not @bench.game.is_practice { @original = @bench }
   (@bench, @frames_done) = (@bench.practice(shown), swing_frames)
-  @go_to(:game)
+  @show_game()
 }
 
 pub fn App.leave_practice(edit self) {
@@ -148,7 +168,7 @@ pub fn App.leave_practice(edit self) {
 
   original = @original.take() else return
   (@bench, @frames_done) = (original, swing_frames)
-  @go_to(:game)
+  @show_game()
 }
 
 // Shows the game as it stood after this many weighings, if it had that many.
@@ -156,7 +176,7 @@ pub fn App.replay(edit self, done: Int) {
   claim @bench == old @bench
 
   if not 0 <= done <= @bench.game.record.size { return }
-  @go_to(:replay(done))
+  @screen = :replay(done, :usual)
   @frames_done = if done == 0 { swing_frames } else { 0 }
 }
 

@@ -2,7 +2,7 @@
 import unicode
 import extra/term_ui as ui
 import extra/tui { Run, Style, wrap }
-import ./app { App, Award, is_empty_balance_still, is_practice_harmless }
+import ./app { App, Award, Request, is_empty_balance_still, is_practice_harmless }
 import ./bench { has_work_to_lose }
 import ./drawing
 import ./game { Game, Puzzle }
@@ -25,11 +25,11 @@ fn rows_of_words(columns: Size) -> Int {
 }
 
 // The balance takes the rows that the words leave. If that's too few, the words are centered.
-pub fn show(edit state: App, selected: Puzzle, columns: Size, rows: Size) {
+pub fn show(edit state: App, selected: Puzzle, question: Request?, columns: Size, rows: Size) {
   // No work is changed or lost, unless a question got a y.
   claim not has_work_to_lose(old state.bench)
     or (state.bench == old state.bench and ui.quit never called)
-    or (old state.pending is not none and ui.is_pressed(:char('y'), _, _) returned true)
+    or (question is not none and ui.is_pressed(:char('y'), _, _) returned true)
 
   claim is_practice_harmless(old state, state)
   claim if is_empty_balance_still(old state) { is_empty_balance_still(state) }
@@ -52,12 +52,12 @@ pub fn show(edit state: App, selected: Puzzle, columns: Size, rows: Size) {
   })
 
   ui.label("")
-  picked_out = if state.pending is some(:start(chosen)) { chosen } else { selected }
+  picked_out = if question is some(:start(chosen)) { chosen } else { selected }
   for puzzle in Puzzle.all {
     puzzle_row(puzzle, puzzle == picked_out, state.awards.get(puzzle))
   }
 
-  match state.pending {
+  match question {
     some(:start(chosen)) => ask_to_abandon(edit state, chosen)
     some(:quit) => ask_to_quit(edit state)
     none => offer_puzzles(edit state, selected)
@@ -99,12 +99,12 @@ fn offer_puzzles(edit state: App, selected: Puzzle) {
     if ui.is_pressed(:char(Char("123456789"[index]))) { state.start(puzzle) }
   }
 
-  if ui.is_pressed(:up) { state.go_to(:menu(selected.moved(-1))) }
-  if ui.is_pressed(:down) { state.go_to(:menu(selected.moved(1))) }
+  if ui.is_pressed(:up) { state.select(selected.moved(-1)) }
+  if ui.is_pressed(:down) { state.select(selected.moved(1)) }
   if ui.is_pressed(:enter) { state.start(selected) }
-  if ui.is_pressed(:escape) { state.go_to(:game) }
+  if ui.is_pressed(:escape) { state.show_game() }
   if ui.is_pressed(:char('q')) {
-    if state.bench.is_under_way() { state.ask_to_quit() } else { ui.quit() }
+    if state.bench.is_under_way() { state.ask(:quit) } else { ui.quit() }
   }
 }
 

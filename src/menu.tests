@@ -188,7 +188,7 @@ test "only y, in answer to the question, loses a game that's under way" (keys: L
     shown = player.press(key.sent)
     expect (player.state.bench != bench) == is_agreed
     if is_agreed { return }
-    if player.state.screen is :game { shown = player.press(escape) }
+    if player.state.screen is :game(_) { shown = player.press(escape) }
   }
 }
 

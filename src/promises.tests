@@ -16,7 +16,7 @@ const window = (60, 22)
 
 // An added coin may need a wider one.
 fn window_for(state: App) -> (Int, Int) {
-  if state.screen is :menu(_) { window } else { smallest_window(state.bench.game.coins) }
+  if state.screen is :menu(_, _) { window } else { smallest_window(state.bench.game.coins) }
 }
 
 fn after(state: App, keys: Str) -> Player {
@@ -44,7 +44,7 @@ fn letter_effect(state: App, coin: Size) -> Text {
 
 // A refusal has to say what letters do, and any message that speaks of them has to be right.
 fn check_message(state: App, message: Str) {
-  shows_refusal = state.screen is :game and state.bench.notice is some(:refused(_))
+  shows_refusal = state.screen is :game(_) and state.bench.notice is some(:refused(_))
   if message.contains("letter") or shows_refusal {
     expect message.contains(letter_effect(state, 0))
   }
@@ -89,7 +89,7 @@ fn does_in_play(action: Str, key: Str, was: Bench, now: Bench) -> Bool {
 }
 
 fn has_started(state: App, puzzle: Puzzle, coins: Int? = none) -> Bool {
-  state.screen is :game and state.bench == Bench.new(puzzle, coins else puzzle.listed_coins)
+  state.screen is :game(_) and state.bench == Bench.new(puzzle, coins else puzzle.listed_coins)
 }
 
 // Whether pressing this key does what these words say.
@@ -102,7 +102,7 @@ fn does(action: Str, key: Str, was: App) -> Bool {
 
   if action.strip_prefix("practice from no. ")?.to_int() is some(next) {
     game = now.bench.game
-    return now.screen is :game
+    return now.screen is :game(_)
       and game.is_practice
       and game.verdict is none
       and game.record == was.bench.game.record[..next - 1]
@@ -110,22 +110,21 @@ fn does(action: Str, key: Str, was: App) -> Bool {
 
   match (action, was.screen) {
     // The menu asks first about a game that's under way.
-    ("quit", :menu(_)) if was.pending is none and was.bench.is_under_way() =>
-      after(now, "y").session.has_quit()
+    ("quit", :menu(_, none)) if was.bench.is_under_way() => after(now, "y").session.has_quit()
     ("quit", _) => player.session.has_quit()
-    ("menu", _) => now.screen is :menu(_) and now.bench == was.bench
-    ("choose", :menu(selected)) =>
-      now.screen == :menu(selected.moved(if key == "↑" { -1 } else { 1 }))
+    ("menu", _) => now.screen is :menu(_, _) and now.bench == was.bench
+    ("choose", :menu(selected, _)) =>
+      now.screen == :menu(selected.moved(if key == "↑" { -1 } else { 1 }), none)
     // A game that's under way is asked about first.
-    ("play", :menu(selected)) =>
+    ("play", :menu(selected, _)) =>
       has_started(if was.bench.is_under_way() { after(now, "y").state } else { now }, selected)
-    ("keep my game", _) => now.pending is none and now.bench == was.bench
-    ("back to the scale" | "verdict", _) => now.screen is :game and now.bench == was.bench
-    ("watch the replay", _) => now.screen is :replay(0)
-    ("back", :replay(done)) => now.screen is :replay(shown) and shown == done - 1
-    ("forward", :replay(done)) => now.screen is :replay(shown) and shown == done + 1
+    ("keep my game", _) => now.screen is :menu(_, none) and now.bench == was.bench
+    ("back to the scale" | "verdict", _) => now.screen is :game(_) and now.bench == was.bench
+    ("watch the replay", _) => now.screen is :replay(0, _)
+    ("back", :replay(done, _)) => now.screen is :replay(shown, _) and shown == done - 1
+    ("forward", :replay(done, _)) => now.screen is :replay(shown, _) and shown == done + 1
     ("original game", _) =>
-      now.screen is :game and now.bench == was.original and not now.bench.game.is_practice
+      now.screen is :game(_) and now.bench == was.original and not now.bench.game.is_practice
     ("retry", _) => has_started(now, puzzle, was.bench.game.coins)
     ("one more coin", _) => has_started(now, puzzle, was.bench.game.coins + 1)
     ("next puzzle", _) => has_started(now, puzzle.moved(1))
@@ -231,7 +230,9 @@ test "the screen's promises are kept after any keys" (is_large: Bool, steps: Lis
   for step in steps.first_items(12) { check_promises(edit player, step.keys) }
 }
 
-fn is_playing(state: App) -> Bool { state.screen is :game and state.bench.game.verdict is none }
+fn is_playing(state: App) -> Bool {
+  state.screen is :game(_) and state.bench.game.verdict is none
+}
 
 // Tries every key that the game listens for, offered or not. After a hint, or any key that changes
 // what letters do, the message has to say what they do.

@@ -34,7 +34,7 @@ pub fn show(edit state: App) {
 }
 
 fn columns_needed(state: App) -> Int {
-  if state.screen is :menu(_) { return min_columns }
+  if state.screen is :menu(_, _) { return min_columns }
   max(min_columns, ledger.min_columns(state.bench.game))
 }
 
@@ -43,12 +43,12 @@ fn screen(edit state: App, columns: Size, rows: Size) {
   claim if is_empty_balance_still(old state) { is_empty_balance_still(state) }
 
   if state.is_swinging() and ui.every("swing", frame_time) { state.advance_swing() }
-  if state.screen is not :menu(_) { title_bar(state.bench.game) }
+  if state.screen is not :menu(_, _) { title_bar(state.bench.game) }
   match (state.screen, state.bench.game.verdict) {
-    (:menu(selected), _) => menu.show(edit state, selected, columns, rows)
-    (:game, none) => play_screen(edit state)
-    (:game, some(verdict)) => verdict_screen(edit state, verdict)
-    (:replay(done), _) => replay_screen(edit state, done)
+    (:menu(selected, question), _) => menu.show(edit state, selected, question, columns, rows)
+    (:game(_), none) => play_screen(edit state)
+    (:game(_), some(verdict)) => verdict_screen(edit state, verdict)
+    (:replay(done, _), _) => replay_screen(edit state, done)
   }
 }
 
@@ -137,12 +137,12 @@ fn replay_screen(edit state: App, done: Size) {
     state.replay(done + 1)
   }
 
-  if ui.is_pressed(:enter) { state.go_to(:game) }
+  if ui.is_pressed(:enter) { state.show_game() }
   after_game_keys(edit state, done)
 }
 
 fn after_game_message(state: App, usual: Str, style: Style) {
-  if state.is_coin_refused {
+  if state.screen is :game(:coin_limit) | :replay(_, :coin_limit) {
     message(words.coin_limit_text(state.bench.game), look.alarm)
   } else {
     message(usual, style)
