@@ -92,7 +92,8 @@ pub fn App.start(edit self, puzzle: Puzzle) {
 }
 
 pub fn App.replace_game(edit self, puzzle: Puzzle, coins: CoinCount) {
-  (@bench, @original, @frames_done) = (Bench.new(puzzle, coins), none, swing_frames)
+  (@bench, @original) = (Bench.new(puzzle, coins), none)
+  @stop_swing()
   @show_game()
 }
 
@@ -159,15 +160,16 @@ pub fn App.practice(edit self, shown: Size) {
   claim @bench.game.coins == old @bench.game.coins
 
   if not @bench.game.is_practice { @original = @bench }
-  (@bench, @frames_done) = (@bench.practice(shown), swing_frames)
+  @bench = @bench.practice(shown)
+  @stop_swing()
   @show_game()
 }
 
 pub fn App.leave_practice(edit self) {
   claim @bench == (old @original else old @bench) and @original is none
 
-  original = @original.take() else return
-  (@bench, @frames_done) = (original, swing_frames)
+  @bench = @original.take() else return
+  @stop_swing()
   @show_game()
 }
 
@@ -177,7 +179,7 @@ pub fn App.replay(edit self, done: Int) {
 
   if not 0 <= done <= @bench.game.record.size { return }
   @screen = :replay(done, :usual)
-  @frames_done = if done == 0 { swing_frames } else { 0 }
+  if done == 0 { @stop_swing() } else { @start_swing() }
 }
 
 pub fn App.confirm(edit self) {
@@ -187,7 +189,7 @@ pub fn App.confirm(edit self) {
 
   weighed = @bench.game.record.size
   @bench.confirm(@rng.below(opponent.faces))
-  if @bench.game.record.size > weighed { @frames_done = 0 }
+  if @bench.game.record.size > weighed { @start_swing() }
   if @bench.game.is_practice or @bench.game.has_added_coins() { return }
   puzzle = @bench.game.puzzle
   if @bench.game.is_won() and @awards.get(puzzle) != :unaided {
@@ -196,8 +198,12 @@ pub fn App.confirm(edit self) {
 }
 
 pub fn App.change_result(edit self) {
-  if @bench.change_result() { @frames_done = 0 }
+  if @bench.change_result() { @start_swing() }
 }
+
+fn App.start_swing(edit self) { @frames_done = 0 }
+
+fn App.stop_swing(edit self) { @frames_done = swing_frames }
 
 pub fn App.is_swinging(self) -> Bool { @frames_done < swing_frames }
 
