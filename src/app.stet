@@ -3,7 +3,7 @@ import random
 import ./bench { Bench, has_work_to_lose }
 import ./drawing { swing_frames }
 import ./game { Puzzle }
-import ./opponent
+import ./opponent { Roll }
 import ./suspects { CoinCount }
 
 pub type Screen =
@@ -139,10 +139,10 @@ pub fn App.add_coin(edit self) {
     identical(self, old self)
   }
 
-  if @bench.game.can_add_coin() {
-    @replace_game(@bench.game.puzzle, @bench.game.coins + 1)
-  } else if @bench.game.verdict is not none and not @bench.game.is_practice {
-    @show_coin_limit()
+  match @bench.game.next_coin() {
+    :allowed => @replace_game(@bench.game.puzzle, @bench.game.coins + 1)
+    :unwinnable => @show_coin_limit()
+    :needs_real_verdict => {}
   }
 }
 
@@ -182,17 +182,25 @@ pub fn App.replay(edit self, done: Int) {
   if done == 0 { @stop_swing() } else { @start_swing() }
 }
 
+// Weighs, or makes the accusation.
 pub fn App.confirm(edit self) {
   // The opponent gets a fresh roll of the whole die, just as it fell.
   claim before random.Rng.below(_, sides) { sides == opponent.faces }
   claim before Bench.confirm(_, roll) { last random.Rng.below returned rolled and roll == rolled }
 
   weighed = @bench.game.record.size
-  @bench.confirm(@rng.below(opponent.faces))
+  roll = @roll_die()
+  @bench.confirm(roll)
   if @bench.game.record.size > weighed { @start_swing() }
-  if @bench.game.is_practice or @bench.game.has_added_coins() { return }
+  if @bench.game.earns_star() { @award_star() }
+}
+
+fn App.roll_die(edit self) -> Roll { @rng.below(opponent.faces) }
+
+// A win with hints never replaces an unaided one.
+fn App.award_star(edit self) {
   puzzle = @bench.game.puzzle
-  if @bench.game.is_won() and @awards.get(puzzle) != :unaided {
+  if @awards.get(puzzle) != :unaided {
     @awards[puzzle] = if @bench.used_hint { :hinted } else { :unaided }
   }
 }

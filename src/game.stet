@@ -32,6 +32,12 @@ pub data Verdict { accused: Culprit, rebuttal: Culprit? }
 
 pub type Refusal = game_over | no_weighings_left | empty_pans | uneven_pans
 
+// Why winning a game would earn no star.
+pub type NoStarReason = practice | added_coins
+
+// Whether a game with one more coin may follow this one, or else why not.
+pub type NextCoin = allowed | needs_real_verdict | unwinnable
+
 pub type Game {
   pub readonly puzzle: Puzzle,
   pub readonly coins: CoinCount,
@@ -110,7 +116,17 @@ pub fn Game.is_won(self) -> Bool { @verdict is some(verdict) and verdict.rebutta
 
 pub fn Game.has_added_coins(self) -> Bool { @coins > @puzzle.listed_coins }
 
-// Whether a game with one more coin may follow this one.
+pub fn Game.no_star_reason(self) -> NoStarReason? {
+  if @is_practice { :practice } else if @has_added_coins() { :added_coins } else { none }
+}
+
+pub fn Game.earns_star(self) -> Bool { @is_won() and @no_star_reason() is none }
+
+pub fn Game.next_coin(self) -> NextCoin {
+  if @verdict is none or @is_practice { return :needs_real_verdict }
+  if @puzzle.allows(@coins + 1) { :allowed } else { :unwinnable }
+}
+
 pub fn Game.can_add_coin(self) -> Bool {
   // After a real game, it's refused just when the new game couldn't be won.
   spec opening = suspects.at_start(@coins + 1)
@@ -118,7 +134,7 @@ pub fn Game.can_add_coin(self) -> Bool {
     == (@verdict is not none and not @is_practice and can_force_win(opening, @puzzle.weighings))
 
   proof strategy.opening_limit(opening, @puzzle.weighings)
-  @verdict is not none and not @is_practice and @puzzle.allows(@coins + 1)
+  @next_coin() is :allowed
 }
 
 pub fn Game.refusal(self, load: [Place]) -> Refusal? {

@@ -1,7 +1,7 @@
 // What the opponent says to the player.
 import ./balance { Culprit, Place, Tilt }
 import ./bench { Bench, Hint }
-import ./game { Game, Refusal, Verdict }
+import ./game { Game, NoStarReason, Refusal, Verdict }
 import ./look { coin_key }
 import ./review { Slip }
 import ./suspects { Status }
@@ -89,15 +89,18 @@ pub fn practice_action(game: Game, shown: Size) -> Text {
 
 fn charge(culprit: Culprit) -> Text { "coin {coin_key(culprit.coin)} is {culprit.fault.name}" }
 
-fn no_star_text(game: Game) -> Text {
-  if game.is_practice { return " But practice earns no star." }
-  if game.has_added_coins() { " But a game with added coins earns no star." } else { "" }
+table no_star_text(reason: NoStarReason?) -> Str {
+  none               => ""
+  some(:practice)    => " But practice earns no star."
+  some(:added_coins) => " But a game with added coins earns no star."
 }
 
 pub fn verdict_text(game: Game, verdict: Verdict) -> Text {
   accused = charge(verdict.accused)
-  shown = verdict.rebuttal
-    else return "You win! I admit it: {accused}. Nothing else fits the record.{no_star_text(game)}"
+  shown = verdict.rebuttal else {
+    no_star = no_star_text(game.no_star_reason())
+    return "You win! I admit it: {accused}. Nothing else fits the record.{no_star}"
+  }
 
   excuse = if verdict.accused.explains(game.record) {
     "It could have been true that {accused}, but you didn't prove it."
