@@ -1,11 +1,7 @@
 // Examples of games with added coins, played by their keys.
-import ./model
 import ./player {
-  Player, backspace, escape, keys_to_accuse, keys_to_add_coins, left_arrow, right_arrow,
-  smallest_window,
+  Player, backspace, escape, keys_to_add_coins, left_arrow, right_arrow, smallest_window,
 }
-
-fn offers_coin(edit player: Player) -> Bool { player.sees("").offers().has(("+", "one more coin")) }
 
 // The six-coin purse. All three weighings are level, and the second is the slip.
 fn lost_six(size: (Int, Int) = (80, 24)) -> Player {
@@ -17,7 +13,7 @@ fn lost_six(size: (Int, Int) = (80, 24)) -> Player {
 test "+ at the verdict starts a fresh game with one more coin, in which + marks as usual" {
   var player = Player.at_menu()
   _ = player.sees("2{each("", "a b\r??-e")}!a+\r")
-  expect offers_coin(edit player)
+  expect player.offer("+") == "one more coin"
   expect player.sees("+").title() == "The purse: 6 coins 3 weighings left ●●●"
   shown = player.press("")
   expect shown.contains(
@@ -44,7 +40,7 @@ test "practice keeps the added coin, and + does nothing until I'm back in the re
   verdict = player.press("")
   expect player.sees("p").title() == "The purse: 6 coins practice 2 weighings left ●●○"
   shown = player.press("!a+\r{each("", "\r")}")
-  expect not offers_coin(edit player) and player.press("+") == shown
+  expect player.offer("+") is none and player.press("+") == shown
   expect player.press("o") == verdict
   expect player.sees("+").title() == "The purse: 7 coins 3 weighings left ●●●"
 }
@@ -67,10 +63,7 @@ test "the menu lists and starts a puzzle without its added coins, even when it h
 // Follows the hints to a win, and returns the verdict's words.
 fn win_by_hints(edit player: Player) -> Text {
   while not player.says("??").contains("only explanation") { _ = player.press("\r") }
-  game = player.state.bench.game
-  verdict = player.says("{keys_to_accuse(model.explanations(game.coins, game.record)[0])}\r")
-  expect verdict.starts_with("You win!")
-  verdict
+  player.win()
 }
 
 test "+ works in the replay, and a win with the added coin earns no star" {
@@ -86,8 +79,7 @@ test "+ works after a win, and an unaided win with the added coin doesn't better
 
   // These solve six coins whatever the results.
   _ = player.press("+ad cf\rbe af\rce bf\r")
-  culprit = model.explanations(6, player.state.bench.game.record)[0]
-  expect player.says("{keys_to_accuse(culprit)}\r").ends_with("earns no star.")
+  expect player.win().ends_with("earns no star.")
   expect player.press(escape).contains("5 coins, 3 weighings ☆ won with hints")
 }
 
@@ -104,7 +96,7 @@ test "+ isn't offered, and only says why, when one more coin couldn't be won" {
   var player = Player.at_menu(each(smallest_window(coins), (80, 24)))
   before = player.sees("{digit}{keys_to_add_coins(added)}!a+\r{each("", "\r")}")
   (bench, screen) = (copy player.state.bench, player.state.screen)
-  expect before.title().contains(": {coins} coins") and not offers_coin(edit player)
+  expect before.title().contains(": {coins} coins") and player.offer("+") is none
   after = player.sees("+")
   expect after.message()
     == "No method is sure to win with {coins + 1} coins in {weighings} weighings."

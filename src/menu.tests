@@ -173,8 +173,8 @@ table Key | sent: Str {
   enter   | "\r"
   digit   | "2"
   same    | "4"
-  down    | "\x1b[B"
-  esc     | "\x1b"
+  down    | down_arrow
+  esc     | escape
   yes     | "y"
   no      | "n"
 }

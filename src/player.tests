@@ -4,6 +4,7 @@ import extra/tui { Frame }
 import ./app { App }
 import ./balance { Culprit, Place }
 import ./game { Puzzle }
+import ./model
 import ./screen { Screen, letter, letters_at }
 import ./view
 
@@ -13,6 +14,9 @@ pub const up_arrow = "\x1b[A"
 pub const down_arrow = "\x1b[B"
 pub const left_arrow = "\x1b[D"
 pub const right_arrow = "\x1b[C"
+
+// These weighings solve three coins whatever the results.
+pub const solving_three = "a c\rb c\r"
 
 // The record has a column for each coin, a gap after every three, and 25 columns of words.
 pub fn smallest_window(coins: Size) -> (Int, Int) { (max(60, coins + coins / 3 + 25), 22) }
@@ -52,10 +56,35 @@ pub fn Player.sees(edit self, keys: Str) -> Screen {
 
 pub fn Player.says(edit self, keys: Str) -> Text { @sees(keys).message() }
 
+// What the key rows say that this key does. It's none if they don't offer it.
+pub fn Player.offer(edit self, key: Str) -> Text? { Map.of_pairs(@sees("").offers()).get(key) }
+
+// The keys that name and confirm the only explanation, once the game is asking for an accusation.
+pub fn Player.deduction(self) -> Text {
+  game = @state.bench.game
+  [culprit] = model.explanations(game.coins, game.record) else panic("the game isn't solved")
+  "{keys_to_name(culprit)}\r"
+}
+
+// Makes that deduction, and returns the verdict's words.
+pub fn Player.win(edit self) -> Text {
+  verdict = @says(@deduction())
+  expect verdict.starts_with("You win!")
+  verdict
+}
+
+// The text on the screen after these keys, in a new game of the classic dozen.
+pub fn screen_after(keys: Str) -> Text {
+  var player = Player()
+  player.press(keys)
+}
+
 pub fn keys_to_load(load: [Place]) -> Text {
   "{letters_at(load, :left)} {letters_at(load, :right)}"
 }
 
-pub fn keys_to_accuse(culprit: Culprit) -> Text {
-  "!{letter(culprit.coin)}{if culprit.fault is :heavy { "+" } else { "-" }}"
+fn keys_to_name(culprit: Culprit) -> Text {
+  "{letter(culprit.coin)}{if culprit.fault is :heavy { "+" } else { "-" }}"
 }
+
+pub fn keys_to_accuse(culprit: Culprit) -> Text { "!{keys_to_name(culprit)}" }

@@ -1,7 +1,6 @@
 // Examples of practice, played by their keys.
 import ./balance { Tilt, Weighing }
-import ./model
-import ./player { Player, backspace, escape, keys_to_accuse, right_arrow }
+import ./player { Player, backspace, escape, right_arrow, solving_three }
 import ./screen { load_of }
 
 // All three weighings are level, the second is the slip, and the answer is that e is light.
@@ -11,10 +10,8 @@ fn lost_purse() -> Player {
   player
 }
 
-fn offer(edit player: Player, key: Str) -> Text? { Map.of_pairs(player.sees("").offers()).get(key) }
-
 fn check_practice_of_lost_purse(edit player: Player) {
-  expect offer(edit player, "p") == "practice from no. 2"
+  expect player.offer("p") == "practice from no. 2"
   screen = player.sees("p")
   expect screen.title() == "The purse: 5 coins practice 2 weighings left ●●○"
   expect screen.balance() == Weighing { load: load_of(5, "a", "b"), tilt: :level }
@@ -22,7 +19,7 @@ fn check_practice_of_lost_purse(edit player: Player) {
   expect shown.contains(
     "no. 1 L= R= · · · level\nno. 2 · · · · · 0 against 0\nno. 3\nmarks = = ± ± ±"
   )
-  expect offer(edit player, "Backspace") is none and offer(edit player, "/") is none
+  expect player.offer("Backspace") is none and player.offer("/") is none
   expect player.press(backspace) == shown and player.press("/") == shown
   expect player.press("c").contains("no. 2 · · L · · 1 against 0")
 }
@@ -60,27 +57,18 @@ test "a practice game starts with the beam at rest" {
   expect not player.state.is_swinging()
 }
 
-// Wins Pocket change from its start, and returns the verdict's words.
-fn win_pocket(edit player: Player) -> Text {
-  _ = player.press("a c\rb c\r")
-  culprit = model.explanations(3, player.state.bench.game.record)[0]
-  verdict = player.says("{keys_to_accuse(culprit)}\r")
-  expect verdict.starts_with("You win!")
-  verdict
-}
-
 test "a practice win earns no star, and says so" {
   var player = Player(:pocket, (60, 22))
-  _ = player.press("!a+\rp")
-  expect win_pocket(edit player).ends_with("practice earns no star.")
+  _ = player.press("!a+\rp{solving_three}")
+  expect player.win().ends_with("practice earns no star.")
   expect not player.press(escape).contains("won")
 }
 
 test "a practice win doesn't better a star, but a retry after it does" {
   var player = Player(:pocket)
   for (keys, award) in [("?{backspace}", "☆"), ("{escape}\rp", "☆"), ("{escape}r", "★")] {
-    _ = player.press(keys)
-    expect win_pocket(edit player).contains("no star") == keys.ends_with("p")
+    _ = player.press(keys + solving_three)
+    expect player.win().contains("no star") == keys.ends_with("p")
     expect player.press(escape).contains("2 weighings {award} won")
   }
 }
@@ -91,7 +79,7 @@ test "o brings back the real game at its verdict, however many practice games li
   _ = player.press(
     "p+a c d\r!a+\r".repeat(each(1..=3)) + each("", "\r", "\r{right_arrow}", "\rp!a+\r")
   )
-  expect offer(edit player, "o") == "original game"
+  expect player.offer("o") == "original game"
   expect player.press("o") == verdict and player.state.bench == bench
   check_practice_of_lost_purse(edit player)
 }
@@ -100,14 +88,14 @@ test "o does nothing after a real game, even one that followed practice" {
   var player = lost_purse()
   _ = player.press(each("", "p!a+\ro", "p!a+\rr!a+\r", "p{escape}1y!a+\r"))
   shown = player.press(each("", "\r"))
-  expect offer(edit player, "o") is none and player.press("o") == shown
+  expect player.offer("o") is none and player.press("o") == shown
 }
 
 test "after a practice game's verdict, the menu starts a puzzle at once and forgets the real game" {
   var player = Player.at_menu()
   expect player.press("2!a+\rp!b+\r{escape}3").starts_with("The till: 9 coins")
   verdict = player.press("!a+\r")
-  expect offer(edit player, "o") is none and player.press("o") == verdict
+  expect player.offer("o") is none and player.press("o") == verdict
 }
 
 test "r and n start real games after practice" {
@@ -141,7 +129,7 @@ fn stop_at(edit player: Player, tilt: Tilt) {
 fn check_round(edit player: Player, tilts: [Tilt], allowance: Str) {
   stop_at(edit player, tilts[tilts.size - 1])
   for tilt in tilts {
-    expect offer(edit player, "/") == "other result"
+    expect player.offer("/") == "other result"
     screen = player.sees("/")
     expect screen.balance().tilt == tilt and screen.title().contains(allowance)
   }
@@ -182,7 +170,7 @@ test "/ changes a carried result, and drops what I've done since that weighing" 
   var player = Player.at_menu(seed: each(1..=6))
   first = player.sees("4abcd efgh\r").balance()
   real = player.press("")
-  expect offer(edit player, "/") is none and player.press("/") == real
+  expect player.offer("/") is none and player.press("/") == real
 
   carried = player.sees("+i!a+\rp")
   expect carried.balance() == first and carried.title().contains("2 weighings left")
@@ -210,7 +198,7 @@ test "/ drops nothing when there's no other result, and does nothing after the v
   var player = Player()
   _ = player.sees("!a+\rp" + each("+a b", "a b\r+a b!c", "abcd efgh\r!a+\r", "abcd efgh\r!a+\r\r "))
   shown = player.press("")
-  expect offer(edit player, "/") is none
+  expect player.offer("/") is none
   expect player.press("/") == shown and not player.state.is_swinging()
 }
 

@@ -1,15 +1,10 @@
 import ./balance { Tilt }
 import ./game { Puzzle }
-import ./model
 import ./player {
-  Player, backspace, down_arrow, escape, keys_to_load, left_arrow, right_arrow, up_arrow,
+  Player, backspace, down_arrow, escape, keys_to_load, left_arrow, right_arrow, screen_after,
+  solving_three, up_arrow,
 }
 import ./screen { letter }
-
-fn screen_after(keys: Str) -> Text {
-  var player = Player()
-  player.press(keys)
-}
 
 test "letters load one pan, and after Space or an arrow the other" {
   switch = each(" ", right_arrow)
@@ -51,8 +46,8 @@ test "Backspace brings back the accusation that a hint dropped, and says what le
 }
 
 table Mode | key: Str {
-  left     | "\x1b[D"
-  right    | "\x1b[C"
+  left     | left_arrow
+  right    | right_arrow
   heavy    | "+"
   light    | "-"
   genuine  | "="
@@ -129,16 +124,6 @@ test "a refusal leaves the right pan chosen" {
 }
 
 test "a letter beyond the last coin does nothing" { expect screen_after("mzA") == screen_after("") }
-
-// These solve three coins whatever the results.
-const solving_three = "a c\rb c\r"
-
-// The keys that name the first explanation that fits the record.
-fn Player.deduction(self) -> Text {
-  game = @state.bench.game
-  culprit = model.explanations(game.coins, game.record)[0]
-  "{look.coin_key(culprit.coin)}{if culprit.fault is :heavy { "+" } else { "-" }}\r"
-}
 
 test "the last weighing leads to the accusation, and the only explanation wins" {
   var player = Player(:pocket)
