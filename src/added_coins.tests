@@ -1,18 +1,18 @@
 // Examples of games with added coins, played by their keys.
 import ./player {
-  Player, backspace, escape, keys_to_add_coins, left_arrow, right_arrow, smallest_window,
+  Player, any_guess, backspace, escape, keys_to_add_coins, left_arrow, right_arrow, smallest_window,
 }
 
 // The six-coin purse. All three weighings are level, and the second is the slip.
 fn lost_six(size: (Int, Int) = (80, 24)) -> Player {
   var player = Player.at_menu(size)
-  _ = player.sees("2!a+\r+a b\rcd ab\re a\rf+\r")
+  _ = player.sees("2{any_guess}+a b\rcd ab\re a\rf+\r")
   player
 }
 
 test "+ at the verdict starts a fresh game with one more coin, in which + marks as usual" {
   var player = Player.at_menu()
-  _ = player.sees("2{each("", "a b\r??-e")}!a+\r")
+  _ = player.sees("2{each("", "a b\r??-e")}{any_guess}")
   expect player.offer("+") == "one more coin"
   expect player.sees("+").title() == "The purse: 6 coins 3 weighings left ●●●"
   shown = player.press("")
@@ -39,7 +39,7 @@ test "practice keeps the added coin, and + does nothing until I'm back in the re
   var player = lost_six()
   verdict = player.press("")
   expect player.sees("p").title() == "The purse: 6 coins practice 2 weighings left ●●○"
-  shown = player.press("!a+\r{each("", "\r")}")
+  shown = player.press("{any_guess}{each("", "\r")}")
   expect player.offer("+") is none and player.press("+") == shown
   expect player.press("o") == verdict
   expect player.sees("+").title() == "The purse: 7 coins 3 weighings left ●●●"
@@ -48,7 +48,7 @@ test "practice keeps the added coin, and + does nothing until I'm back in the re
 test "r keeps the added coin, and n starts the next listed puzzle, even after practice" {
   (key, title) = each(("r", "The purse: 6 coins"), ("n", "The till: 9 coins"))
   var player = lost_six()
-  _ = player.press(each("", "p!a+\r") + each("", "\r"))
+  _ = player.press(each("", "p{any_guess}") + each("", "\r"))
   expect player.sees(key).title() == "{title} 3 weighings left ●●●"
 }
 
@@ -68,7 +68,7 @@ fn win_by_hints(edit player: Player) -> Text {
 
 test "+ works in the replay, and a win with the added coin earns no star" {
   var player = Player.at_menu(each((60, 22), (80, 24)))
-  expect player.sees("3!a+\r\r+").title() == "The till: 10 coins 3 weighings left ●●●"
+  expect player.sees("3{any_guess}\r+").title() == "The till: 10 coins 3 weighings left ●●●"
   expect win_by_hints(edit player).ends_with("But a game with added coins earns no star.")
   expect not player.press(escape).contains("won")
 }
@@ -94,7 +94,7 @@ test "+ isn't offered, and only says why, when one more coin couldn't be won" {
     (7, 0, 39, 4),
   )
   var player = Player.at_menu(each(smallest_window(coins), (80, 24)))
-  before = player.sees("{digit}{keys_to_add_coins(added)}!a+\r{each("", "\r")}")
+  before = player.sees("{digit}{keys_to_add_coins(added)}{any_guess}{each("", "\r")}")
   (bench, screen) = (copy player.state.bench, player.state.screen)
   expect before.title().contains(": {coins} coins") and player.offer("+") is none
   after = player.sees("+")
@@ -107,7 +107,7 @@ test "+ isn't offered, and only says why, when one more coin couldn't be won" {
 
 test "the reason stays until a key does something, and that key does its usual job" {
   var player = Player(:dozen, (60, 22)), usual = Player(:dozen, (60, 22))
-  played = each("!a+\r", "a b\r!a+\r") + each("", "\r", "\r ")
+  played = each(any_guess, "a b\r{any_guess}") + each("", "\r", "\r ")
   _ = usual.sees(played)
   _ = player.sees("{played}+")
   (before, refused) = (usual.press(""), player.press(""))
@@ -121,7 +121,7 @@ test "the reason stays until a key does something, and that key does its usual j
 
 test "the reason outlasts the swing of the beam, and q still quits" {
   var player = Player()
-  _ = player.press("a b\r!a+\r+")
+  _ = player.press("a b\r{any_guess}+")
   player.session.advance(1s)
   expect player.state.is_swinging() and player.says("").starts_with("No method")
   _ = player.press("q")
@@ -130,7 +130,7 @@ test "the reason outlasts the swing of the beam, and q still quits" {
 
 test "the reason outlasts a window that's too small, in which r and q do nothing" {
   var player = Player.at_menu()
-  _ = player.press("4!a+\r+")
+  _ = player.press("4{any_guess}+")
   player.session.resize((40, 10))
   expect player.press("") == player.press("rq") and not player.session.has_quit()
   player.session.resize((80, 24))
@@ -141,13 +141,13 @@ test "the reason outlasts a window that's too small, in which r and q do nothing
 
 test "+ says nothing after practice, even at the limit" {
   var player = Player()
-  shown = player.press("!a+\rp!a+\r{each("", "\r")}")
+  shown = player.press("{any_guess}p{any_guess}{each("", "\r")}")
   expect player.press("+") == shown
 }
 
 test "the coin after z is A" {
   var player = Player.at_menu()
-  screen = player.sees("6!a+\r+")
+  screen = player.sees("6{any_guess}+")
   expect screen.title() == "The treasury: 27 coins 4 weighings left ●●●●"
   expect screen.offers().has(("a-z A", "coin"))
   expect player.sees("A a\r").row("no. 1").note == "level"
@@ -157,7 +157,7 @@ test "the coin after z is A" {
 
 test "a game whose added coin needs a wider window says so, and waits" {
   var player = Player(:treasury, (60, 22))
-  expect player.press("!a+\r+").contains("at least 61 by 22")
+  expect player.press("{any_guess}+").contains("at least 61 by 22")
   _ = player.press("a b\r+")
   player.session.resize((61, 22))
   expect player.sees("").title() == "The treasury: 27 coins 4 weighings left ●●●●"

@@ -6,8 +6,8 @@ import ./game { Puzzle }
 import ./look
 import ./model
 import ./player {
-  Player, escape, keys_to_accuse, keys_to_add_coins, keys_to_load, left_arrow, right_arrow,
-  smallest_window,
+  Player, any_guess, escape, keys_to_accuse, keys_to_add_coins, keys_to_load, left_arrow,
+  right_arrow, smallest_window,
 }
 import ./screen { Row, Screen, letter }
 import ./strategy
@@ -557,7 +557,7 @@ test "practice after practice is true, and leaves the real game and the stars al
 test "working up a coin at a time, each game and its retry are true in the smallest window" {
   set_time_limit(120s)
   var game = Match(each(Puzzle.purse, Puzzle.chest), :smallest, 0), rng = random.new(0)
-  _ = game.player.press("!a+\r")
+  _ = game.player.press(any_guess)
   while game.coins < classic_limit(game.puzzle.weighings) {
     game.coins += 1
     game.player.session.resize(smallest_window(game.coins))

@@ -1,4 +1,6 @@
-import ./player { Player, backspace, down_arrow, escape, left_arrow, right_arrow, up_arrow }
+import ./player {
+  Player, any_guess, backspace, down_arrow, escape, left_arrow, right_arrow, up_arrow,
+}
 
 const question = "Abandon your game of The classic dozen?"
 
@@ -73,7 +75,7 @@ test "the menu asks before it drops marks or pans, even with no weighing" {
 
 test "the menu asks before it drops practice or added coins, even with no weighing" {
   var player = Player.at_menu()
-  verdict = player.press("2!a+\r")
+  verdict = player.press("2{any_guess}")
   expect player.press("p{escape}\r").contains("Abandon your practice of The purse?")
   expect player.press("nq").contains("Quit, and lose your practice of The purse?")
   expect player.press("n{escape}!b+\ro") == verdict
@@ -83,7 +85,7 @@ test "the menu asks before it drops practice or added coins, even with no weighi
 
 test "nothing is asked if there's nothing to lose, or after the verdict" {
   var player = Player.at_menu()
-  played = each("", "aa", "=aa", "!a+", "abcd efgh\r!a+\r", "ab+c!a+\r")
+  played = each("", "aa", "=aa", "!a+", "abcd efgh\r{any_guess}", "ab+c{any_guess}")
   expect player.press("4{played}{escape}2").starts_with("The purse: 5 coins")
 }
 
@@ -148,13 +150,15 @@ test "any other letter, or Esc, puts the question of quitting away, and other ke
 
 test "the question of quitting says if it's practice, and shows whole in the smallest window" {
   var player = Player(:dozen, (60, 22))
-  expect player.press("abcd efgh\r!a+\rp{escape}q")
+  expect player.press("abcd efgh\r{any_guess}p{escape}q")
     .contains("Quit, and lose your practice of The classic dozen?")
 }
 
 test "q in the menu quits at once if no game is under way" {
   var player = Player.at_menu()
-  _ = player.press(each("", "4{escape}", "4ab cd\r!a+\r{escape}", "4!a+\rp!a+\r{escape}") + "q")
+  _ = player.press(
+    each("", "4{escape}", "4ab cd\r{any_guess}{escape}", "4{any_guess}p{any_guess}{escape}") + "q"
+  )
   expect player.session.has_quit()
 }
 

@@ -15,13 +15,16 @@ pub const down_arrow = "\x1b[B"
 pub const left_arrow = "\x1b[D"
 pub const right_arrow = "\x1b[C"
 
+// Ends the game by accusing coin a of being heavy, where any accusation would do.
+pub const any_guess = "!a+\r"
+
 // These weighings solve three coins whatever the results.
 pub const solving_three = "a c\rb c\r"
 
 // The record has a column for each coin, a gap after every three, and 25 columns of words.
 pub fn smallest_window(coins: Size) -> (Int, Int) { (max(60, coins + coins / 3 + 25), 22) }
 
-pub fn keys_to_add_coins(added: Size) -> Text { "!a+\r+".repeat(added) }
+pub fn keys_to_add_coins(added: Size) -> Text { "{any_guess}+".repeat(added) }
 
 pub type Player { pub state: App, pub session: ui.Session }
 

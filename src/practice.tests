@@ -1,6 +1,6 @@
 // Examples of practice, played by their keys.
 import ./balance { Tilt, Weighing }
-import ./player { Player, backspace, escape, right_arrow, solving_three }
+import ./player { Player, any_guess, backspace, escape, right_arrow, solving_three }
 import ./screen { load_of }
 
 // All three weighings are level, the second is the slip, and the answer is that e is light.
@@ -46,7 +46,7 @@ test "p at the start of the replay carries nothing over, but the menu still asks
 
 test "after a guess, p brings back the marks that I accused with, but not the pans" {
   var player = Player(:purse)
-  shown = player.press("a b\rc d+ae!a+\rp")
+  shown = player.press("a b\rc d+ae{any_guess}p")
   expect shown.contains("no. 2 · · · · · 0 against 0\nno. 3\nmarks + ± ± ± +")
   expect player.press(backspace) == shown
 }
@@ -59,7 +59,7 @@ test "a practice game starts with the beam at rest" {
 
 test "a practice win earns no star, and says so" {
   var player = Player(:pocket, (60, 22))
-  _ = player.press("!a+\rp{solving_three}")
+  _ = player.press("{any_guess}p{solving_three}")
   expect player.win().ends_with("practice earns no star.")
   expect not player.press(escape).contains("won")
 }
@@ -77,7 +77,7 @@ test "o brings back the real game at its verdict, however many practice games li
   var player = lost_purse()
   (verdict, bench) = (player.press(""), copy player.state.bench)
   _ = player.press(
-    "p+a c d\r!a+\r".repeat(each(1..=3)) + each("", "\r", "\r{right_arrow}", "\rp!a+\r")
+    "p+a c d\r{any_guess}".repeat(each(1..=3)) + each("", "\r", "\r{right_arrow}", "\rp{any_guess}")
   )
   expect player.offer("o") == "original game"
   expect player.press("o") == verdict and player.state.bench == bench
@@ -86,27 +86,27 @@ test "o brings back the real game at its verdict, however many practice games li
 
 test "o does nothing after a real game, even one that followed practice" {
   var player = lost_purse()
-  _ = player.press(each("", "p!a+\ro", "p!a+\rr!a+\r", "p{escape}1y!a+\r"))
+  _ = player.press(each("", "p{any_guess}o", "p{any_guess}r{any_guess}", "p{escape}1y{any_guess}"))
   shown = player.press(each("", "\r"))
   expect player.offer("o") is none and player.press("o") == shown
 }
 
 test "after a practice game's verdict, the menu starts a puzzle at once and forgets the real game" {
   var player = Player.at_menu()
-  expect player.press("2!a+\rp!b+\r{escape}3").starts_with("The till: 9 coins")
-  verdict = player.press("!a+\r")
+  expect player.press("2{any_guess}p!b+\r{escape}3").starts_with("The till: 9 coins")
+  verdict = player.press(any_guess)
   expect player.offer("o") is none and player.press("o") == verdict
 }
 
 test "r and n start real games after practice" {
   (key, title) = each(("r", "The purse: 5 coins"), ("n", "The till: 9 coins"))
   var player = lost_purse()
-  expect player.sees("p!a+\r{each("", "\r")}{key}").title() == "{title} 3 weighings left ●●●"
+  expect player.sees("p{any_guess}{each("", "\r")}{key}").title() == "{title} 3 weighings left ●●●"
 }
 
 test "before a verdict, p and o are only coins" {
   var player = Player(:chest)
-  expect player.sees("{each("", "!a+\rp")}p o").balance().load == load_of(18, "p", "o")
+  expect player.sees("{each("", "{any_guess}p")}p o").balance().load == load_of(18, "p", "o")
 }
 
 test "the menu asks before it abandons practice, even if all its weighings were carried over" {
@@ -158,7 +158,7 @@ test "/ goes round the tied results, and the verdict and the replay follow it" {
 
 test "the real game is as it was after practice has changed its results" {
   var player = won_practice(), untouched = lost_purse()
-  shown = player.press("p!a+\ro")
+  shown = player.press("p{any_guess}o")
   expect shown.count("level") == 3 and shown.contains("e is light") and shown == untouched.press("")
   expect player.sees("").title() == "The purse: 5 coins 0 weighings left ○○○"
   expect player.sees("\r").row("no. 2").note == "4 left, slipped"
@@ -172,7 +172,7 @@ test "/ changes a carried result, and drops what I've done since that weighing" 
   real = player.press("")
   expect player.offer("/") is none and player.press("/") == real
 
-  carried = player.sees("+i!a+\rp")
+  carried = player.sees("+i{any_guess}p")
   expect carried.balance() == first and carried.title().contains("2 weighings left")
   expect carried.row("marks").cells[8] == "+"
 
@@ -188,7 +188,7 @@ test "/ changes a carried result, and drops what I've done since that weighing" 
 
 test "going all the way round leaves me just as the weighing did, with the beam swinging" {
   var player = Player()
-  weighed = player.press("!a+\rp-k abcd efgh\r")
+  weighed = player.press("{any_guess}p-k abcd efgh\r")
   _ = player.sees(each("", "a b", "+ak", "!a+", "??", "a\r"))
   expect player.press("///") == weighed and player.state.is_swinging()
   expect player.press(backspace) == weighed
@@ -196,7 +196,10 @@ test "going all the way round leaves me just as the weighing did, with the beam 
 
 test "/ drops nothing when there's no other result, and does nothing after the verdict" {
   var player = Player()
-  _ = player.sees("!a+\rp" + each("+a b", "a b\r+a b!c", "abcd efgh\r!a+\r", "abcd efgh\r!a+\r\r "))
+  _ = player.sees(
+    "{any_guess}p"
+      + each("+a b", "a b\r+a b!c", "abcd efgh\r{any_guess}", "abcd efgh\r{any_guess}\r ")
+  )
   shown = player.press("")
   expect player.offer("/") is none
   expect player.press("/") == shown and not player.state.is_swinging()
@@ -204,13 +207,13 @@ test "/ drops nothing when there's no other result, and does nothing after the v
 
 test "the smallest window shows the whole title bar and every key" {
   var player = Player.at_menu((60, 22))
-  shown = player.press("4abcd efgh\r!a+\rpa b").trim()
+  shown = player.press("4abcd efgh\r{any_guess}pa b").trim()
   expect shown.starts_with("The classic dozen: 12 coins practice 2 weighings left ●●○\n")
   expect shown.ends_with(
     "\na-l coin Space switch pan Backspace undo Enter weigh\n+ - = mark ! accuse ? hint / other result Esc menu"
   )
   expect player.press("!a+").contains("\n+ heavy - light = mark ? hint / other result Esc menu")
-  expect player.press(" \r!a+\r\r{right_arrow}")
+  expect player.press(" \r{any_guess}\r{right_arrow}")
     .trim()
     .ends_with(
       "\n← back → forward Enter verdict p practice from no. 2\no original game r retry n next puzzle Esc menu q quit"

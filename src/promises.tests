@@ -6,7 +6,7 @@ import ./balance { Culprit, Fault }
 import ./bench { Bench }
 import ./game { Puzzle }
 import ./player {
-  Player, backspace, down_arrow, escape, keys_to_add_coins, left_arrow, right_arrow,
+  Player, any_guess, backspace, down_arrow, escape, keys_to_add_coins, left_arrow, right_arrow,
   smallest_window, up_arrow,
 }
 import ./screen { letter }
@@ -173,21 +173,30 @@ test "the screen's promises are kept with any pans, in any mode, and after Enter
 test "the screen's promises are kept in the menu, at the verdict and all through the replay" {
   var player = Player(:pocket, window)
   _ = player.sees(each("", "\r", "a b\r", "a b\ra c\r"))
-  for keys in [escape, escape, "!a+\r", "\r", right_arrow, right_arrow, escape, "1a b\r{escape}2"] {
+  for keys in [
+    escape,
+    escape,
+    any_guess,
+    "\r",
+    right_arrow,
+    right_arrow,
+    escape,
+    "1a b\r{escape}2",
+  ] {
     check_promises(edit player, keys)
   }
 }
 
 test "the screen's promises are kept in any mode of a practice game" {
   var player = Player(:dozen, window)
-  _ = player.sees("abcd efgh\r!a+\rp" + each("", "a b", "??\r??\r"))
+  _ = player.sees("abcd efgh\r{any_guess}p" + each("", "a b", "??\r??\r"))
   check_promises(edit player, each("", "+", "!", "!a", "!a+", "?"))
 }
 
 test "the screen's promises are kept after a practice game, and in the menu during one" {
   var player = Player(:dozen, window)
-  _ = player.sees("abcd efgh\r!a+\rpa b\r")
-  for keys in [escape, "2", "nq", "n{escape}!a+\r", "\r", right_arrow, right_arrow, escape] {
+  _ = player.sees("abcd efgh\r{any_guess}pa b\r")
+  for keys in [escape, "2", "nq", "n{escape}{any_guess}", "\r", right_arrow, right_arrow, escape] {
     check_promises(edit player, keys)
   }
 }
@@ -216,13 +225,13 @@ table Step | keys: Text {
   accuse   | "!"
   hint     | "?"
   weighing | "{left_arrow}a b\r"
-  verdict  | "!a+\r"
+  verdict  | any_guess
   forward  | right_arrow
   menu     | escape
   other    | "/"
   original | "o"
-  practice | "!a+\rp"
-  one_more | "!a+\r+"
+  practice | "{any_guess}p"
+  one_more | "{any_guess}+"
 }
 
 test "the screen's promises are kept after any keys" (is_large: Bool, steps: List<Step>) {

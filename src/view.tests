@@ -1,8 +1,8 @@
 import ./balance { Tilt }
 import ./game { Puzzle }
 import ./player {
-  Player, backspace, down_arrow, escape, keys_to_load, left_arrow, right_arrow, screen_after,
-  solving_three, up_arrow,
+  Player, any_guess, backspace, down_arrow, escape, keys_to_load, left_arrow, right_arrow,
+  screen_after, solving_three, up_arrow,
 }
 import ./screen { letter }
 
@@ -86,7 +86,16 @@ test "a key does the same on every screen, whichever way the terminal sends it" 
     (right_arrow, "\x1bOC"),
     (left_arrow, "\x1bOD"),
   )
-  before = each("a", "a b", "+a", "!a+", "a b\r!a+\r", "a b\r!a+\r\r", "a b\r!a+\r\r ", escape)
+  before = each(
+    "a",
+    "a b",
+    "+a",
+    "!a+",
+    "a b\r{any_guess}",
+    "a b\r{any_guess}\r",
+    "a b\r{any_guess}\r ",
+    escape,
+  )
   expect screen_after(before + other) == screen_after(before + usual)
 }
 
@@ -149,7 +158,9 @@ test "an accusation isn't made until it's complete and confirmed" {
   expect player.state.bench.game.verdict is none and player.state.bench.game.record.is_empty()
 }
 
-test "r starts the same puzzle again" { expect screen_after("a b\r!a+\rr") == screen_after("") }
+test "r starts the same puzzle again" {
+  expect screen_after("a b\r{any_guess}r") == screen_after("")
+}
 
 test "the beam swings after a weighing, and then the screen is still" {
   var player = Player()
@@ -278,7 +289,7 @@ test "the replay of a win finds no slip" {
 
 test "the replay blames the accusation when the weighings were sound" {
   var hasty = Player(:pocket), careless = Player(:pocket)
-  expect hasty.says("!a+\r\r")
+  expect hasty.says("{any_guess}\r")
     .ends_with("6 suspects remained. Weighing a against b would have kept it.")
 
   _ = careless.press(solving_three)
@@ -306,11 +317,11 @@ test "a visit to the menu leaves the game as it was" {
   expect player.press(escape) == before
 }
 
-test "n goes on to the next puzzle" { expect screen_after("!a+\rn").contains("18 coins") }
+test "n goes on to the next puzzle" { expect screen_after("{any_guess}n").contains("18 coins") }
 
 test "the menu shows the best win at each puzzle" {
   var player = Player(:pocket)
-  expect not player.press("!a+\r{escape}").contains("won")
+  expect not player.press("{any_guess}{escape}").contains("won")
   for (keys, award) in [
     ("?{backspace}{backspace}", "☆"),
     ("", "★"),
@@ -326,7 +337,7 @@ test "neither an earlier game's hint nor a later loss spoils an unaided win" {
   expect player.press("1?{backspace}{escape}\r").starts_with("Pocket change: 3 coins")
   _ = player.press(solving_three)
   expect player.says(player.deduction()).starts_with("You win!")
-  expect player.says("r!a+\r").starts_with("You lose.")
+  expect player.says("r{any_guess}").starts_with("You lose.")
   expect player.press(escape).contains("Pocket change 3 coins, 2 weighings ★ won")
 }
 
@@ -461,7 +472,7 @@ test "the menu opens on the current puzzle, and Enter starts the one that's pick
 
 test "after a game, n wraps around to the first puzzle and q quits" {
   var player = Player(:mint)
-  ending = "!a+\r{each("", "\r")}"
+  ending = "{any_guess}{each("", "\r")}"
   expect player.press("{ending}n").contains("3 coins")
   _ = player.press("{ending}q")
   expect player.session.has_quit()
@@ -469,7 +480,7 @@ test "after a game, n wraps around to the first puzzle and q quits" {
 
 test "up and down step through the replay too, and the beam swings again" {
   var player = Player()
-  first = player.says("a b\r!a+\r\r")
+  first = player.says("a b\r{any_guess}\r")
   _ = player.press(down_arrow)
   expect player.state.is_swinging() and player.says("") != first
   expect player.says(up_arrow) == first
@@ -493,8 +504,8 @@ test "each screen names its keys" {
     (spent, "a-l coin\n{naming}"),
     ("{spent}+a", "a-l coin Space end marking Backspace undo\n{tools}"),
     ("{spent}+a ", "a-l coin Backspace undo\n{naming}"),
-    ("!a+\r", "Enter watch the replay {practice}\n{after_game}"),
-    ("!a+\r\r", "Enter verdict {practice}\n{after_game}"),
+    (any_guess, "Enter watch the replay {practice}\n{after_game}"),
+    ("{any_guess}\r", "Enter verdict {practice}\n{after_game}"),
     ("{spent}a+\r\r", "→ forward Enter verdict {practice}\n{after_game}"),
     ("{spent}a+\r\r ", "← back → forward Enter verdict {practice}\n{after_game}"),
     ("{spent}a+\r\r   ", "← back Enter verdict {practice}\n{after_game}"),

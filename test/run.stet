@@ -9,6 +9,9 @@ import settings
 import tasks
 import extra/tui
 
+// Ends the game by accusing coin a of being heavy, where any accusation would do.
+const any_guess = "!a+\r"
+
 // Plays the program's output on `screen`, which is a terminal emulator, until that shows `text`.
 fn wait_for(terminal: net.Conn, edit screen: tui.Pane, text: Str) {
   while not screen.frame(0).text().contains(text) {
@@ -62,8 +65,8 @@ fn main() {
 
   play(terminal, edit screen, [
     ("\x1b", "THE SLIPPERY FALSE COIN"),
-    ("6!a+\r", "+ one more coin"),
-    ("+!a+\r".repeat(12) + "+", "The treasury: 39 coins"),
+    ("6{any_guess}", "+ one more coin"),
+    ("+{any_guess}".repeat(12) + "+", "The treasury: 39 coins"),
     ("??\r??\r??\r??\ra+\r", "watch the replay"),
     ("+", "No method is sure to win with 40 coins in 4 weighings."),
     ("\r", "78 left"),
