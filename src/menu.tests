@@ -1,8 +1,15 @@
+// Examples of the menu: choosing a puzzle, the stars, its two questions and its layout.
 import ./player {
-  Player, any_guess, backspace, down_arrow, escape, left_arrow, right_arrow, up_arrow,
+  Player, any_guess, backspace, down_arrow, escape, left_arrow, right_arrow, solving_three,
+  up_arrow,
 }
 
-const question = "Abandon your game of The classic dozen?"
+test "the first screen has the confession, and a digit or Enter starts a puzzle" {
+  var player = Player.at_menu(each((60, 22), (80, 24)))
+  screen = player.press("").replace("\n", " ")
+  expect screen.contains("I admit that I haven't decided") and screen.contains("show you another.")
+  expect player.press(each("6", "{up_arrow}{up_arrow}\r")).contains("The treasury: 26 coins")
+}
 
 test "the first menu ignores other digits, has Pocket change behind it, and wraps around" {
   var player = Player.at_menu()
@@ -12,6 +19,66 @@ test "the first menu ignores other digits, has Pocket change behind it, and wrap
   expect player.press("{escape}{up_arrow}\r").starts_with("The royal mint: 39 coins")
   expect player.press("{escape}{down_arrow}\r").starts_with("Pocket change: 3 coins")
 }
+
+test "the menu opens on the current puzzle, and Enter starts the one that's picked out" {
+  (keys, title) =
+    each(("", "The classic dozen"), (down_arrow, "The strongbox"), (up_arrow, "The till"))
+  var player = Player()
+  screen = player.sees(escape + keys)
+  for puzzle in Puzzle.all {
+    expect screen.style_of(puzzle.title).reverse == (puzzle.title == title)
+  }
+
+  expect player.sees("\r").title().starts_with(title)
+}
+
+test "a visit to the menu leaves the game as it was" {
+  var player = Player()
+  before = player.press("a b\rcd")
+  expect player.press(escape).contains("THE SLIPPERY FALSE COIN")
+  expect player.press(escape) == before
+}
+
+test "the menu lists each puzzle as it's played, with its own award" {
+  var player = Player(:pocket)
+  _ = player.press(solving_three)
+  menu_text = player.press("{player.deduction()}{escape}{down_arrow}")
+  expect menu_text.contains(
+    [
+      "1 Pocket change 3 coins, 2 weighings ★ won",
+      "2 The purse 5 coins, 3 weighings",
+      "3 The till 9 coins, 3 weighings",
+      "4 The classic dozen 12 coins, 3 weighings",
+      "5 The strongbox 18 coins, 4 weighings",
+      "6 The treasury 26 coins, 4 weighings",
+      "7 The royal mint 39 coins, 4 weighings\n",
+    ].join("\n")
+  )
+}
+
+test "the menu shows the best win at each puzzle" {
+  var player = Player(:pocket)
+  expect not player.press("{any_guess}{escape}").contains("won")
+  for (keys, award) in [
+    ("?{backspace}{backspace}", "☆"),
+    ("", "★"),
+    ("?{backspace}{backspace}", "★"),
+  ] {
+    _ = player.press("1{keys}{solving_three}")
+    expect player.press(player.deduction() + escape).contains("2 weighings {award} won")
+  }
+}
+
+test "neither an earlier game's hint nor a later loss spoils an unaided win" {
+  var player = Player.at_menu()
+  expect player.press("1?{backspace}{escape}\r").starts_with("Pocket change: 3 coins")
+  _ = player.press(solving_three)
+  expect player.says(player.deduction()).starts_with("You win!")
+  expect player.says("r{any_guess}").starts_with("You lose.")
+  expect player.press(escape).contains("Pocket change 3 coins, 2 weighings ★ won")
+}
+
+const question = "Abandon your game of The classic dozen?"
 
 test "the menu asks before it abandons a game, and n brings the game back" {
   var player = Player.at_menu(each((60, 22), (80, 24)))
@@ -196,15 +263,10 @@ test "only y, in answer to the question, loses a game that's under way" (keys: L
   }
 }
 
-test "a short window has no hole under the menu's title" {
-  var player = Player.at_menu(each((60, 22), (80, 22)))
-  expect not player.press("").contains("THE SLIPPERY FALSE COIN\n\n\n")
-}
-
 test "in any window the menu is whole and has no hole, and a balance fills any room for one" {
   size = (each(60, 64, 70, 75, 76, 80, 200), each(22, 23, 24, 25, 26, 50))
-  var player = Player(:dozen, size)
-  shown = player.press("a b\r{escape}{each("", "2")}").trim()
+  var player = Player.at_menu(size)
+  shown = player.press(each("", "4a b\r{escape}", "4a b\r{escape}2")).trim()
   body = shown.strip_prefix("THE SLIPPERY FALSE COIN\n") else panic("there's no title")
 
   // A tall balance keeps a little room above it, for its beam to rise into.

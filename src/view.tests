@@ -297,49 +297,13 @@ test "the replay blames the accusation when the weighings were sound" {
   expect careless.says("{wrong}+\r\r  ").ends_with("you named another.")
 }
 
-test "the first screen has the confession, and a digit or Enter starts a puzzle" {
-  var player = Player.at_menu(each((60, 22), (80, 24)))
-  screen = player.press("").replace("\n", " ")
-  expect screen.contains("I admit that I haven't decided") and screen.contains("show you another.")
-  expect player.press(each("6", "{up_arrow}{up_arrow}\r")).contains("The treasury: 26 coins")
-}
-
 test "a puzzle that's too wide for the window can be left again" {
   var player = Player(:pocket, (60, 22))
   expect player.press("{escape}7").contains("at least 77 by 22")
   expect player.press("{escape}1").contains("Pocket change: 3 coins")
 }
 
-test "a visit to the menu leaves the game as it was" {
-  var player = Player()
-  before = player.press("a b\rcd")
-  expect player.press(escape).contains("THE SLIPPERY FALSE COIN")
-  expect player.press(escape) == before
-}
-
 test "n goes on to the next puzzle" { expect screen_after("{any_guess}n").contains("18 coins") }
-
-test "the menu shows the best win at each puzzle" {
-  var player = Player(:pocket)
-  expect not player.press("{any_guess}{escape}").contains("won")
-  for (keys, award) in [
-    ("?{backspace}{backspace}", "☆"),
-    ("", "★"),
-    ("?{backspace}{backspace}", "★"),
-  ] {
-    _ = player.press("1{keys}{solving_three}")
-    expect player.press(player.deduction() + escape).contains("2 weighings {award} won")
-  }
-}
-
-test "neither an earlier game's hint nor a later loss spoils an unaided win" {
-  var player = Player.at_menu()
-  expect player.press("1?{backspace}{escape}\r").starts_with("Pocket change: 3 coins")
-  _ = player.press(solving_three)
-  expect player.says(player.deduction()).starts_with("You win!")
-  expect player.says("r{any_guess}").starts_with("You lose.")
-  expect player.press(escape).contains("Pocket change 3 coins, 2 weighings ★ won")
-}
 
 test "no keys can break the screen or cut off its words" (puzzle: Puzzle, choices: List<u8>) {
   var player = Player(
@@ -439,35 +403,6 @@ test "during play, a coin has the color of its mark, and not of what the record 
 test "no two marks share a color, and a heavy coin's is the warm one" {
   colors = Status.all.map(status => look.coin_style(status).background)
   expect colors == [:numbered(220), :numbered(209), :numbered(117), :numbered(239)]
-}
-
-test "the menu lists each puzzle as it's played, with its own award" {
-  var player = Player(:pocket)
-  _ = player.press(solving_three)
-  menu_text = player.press("{player.deduction()}{escape}{down_arrow}")
-  expect menu_text.contains(
-    [
-      "1 Pocket change 3 coins, 2 weighings ★ won",
-      "2 The purse 5 coins, 3 weighings",
-      "3 The till 9 coins, 3 weighings",
-      "4 The classic dozen 12 coins, 3 weighings",
-      "5 The strongbox 18 coins, 4 weighings",
-      "6 The treasury 26 coins, 4 weighings",
-      "7 The royal mint 39 coins, 4 weighings\n",
-    ].join("\n")
-  )
-}
-
-test "the menu opens on the current puzzle, and Enter starts the one that's picked out" {
-  (keys, title) =
-    each(("", "The classic dozen"), (down_arrow, "The strongbox"), (up_arrow, "The till"))
-  var player = Player()
-  screen = player.sees(escape + keys)
-  for puzzle in Puzzle.all {
-    expect screen.style_of(puzzle.title).reverse == (puzzle.title == title)
-  }
-
-  expect player.sees("\r").title().starts_with(title)
 }
 
 test "after a game, n wraps around to the first puzzle and q quits" {
