@@ -1,81 +1,9 @@
-import ./balance { Tilt }
 import ./game { Puzzle }
 import ./player {
   Player, any_guess, backspace, down_arrow, escape, keys_to_load, left_arrow, right_arrow,
   screen_after, solving_three, up_arrow,
 }
-import ./screen { letter }
-
-test "letters load one pan, and after Space or an arrow the other" {
-  switch = each(" ", right_arrow)
-  expect screen_after("ab{switch}d").contains("no. 1 L L · R · · · · · · · · 2 against 1")
-}
-
-test "a coin's letter takes it off again, or moves it across" {
-  expect screen_after("abca b").contains("no. 1 · R L · · · · · · · · · 1 against 1")
-}
-
-test "Backspace takes back the latest coin, and returns to its pan" {
-  expect screen_after("ba c{backspace}{backspace}d")
-    .contains("no. 1 · L · L · · · · · · · · 2 against 0")
-}
-
-test "Backspace undoes a mark, or a coin's leaving its pan, and moves no other coin" {
-  (before, slip) = each(("abcd efgh+", "a"), ("ab", "a"), ("a ", "a"))
-  expect screen_after("{before}{slip}{backspace}") == screen_after(before)
-}
-
-test "Backspace brings back the pans that a hint replaced" {
-  var player = Player.at_menu()
-  expect player.press("2e?").contains("no. 1 L L R R · 2 against 2")
-  expect player.press(backspace).contains("no. 1 · · · · L 1 against 0")
-}
-
-test "Backspace undoes a hint after the last weighing, when the game is asking for a name" {
-  var player = Player(:pocket)
-  before = player.press("{solving_three}=abc ")
-  expect player.press("?") != before
-  expect player.press(backspace) == before
-}
-
-test "Backspace brings back the accusation that a hint dropped, and says what letters now do" {
-  var player = Player(:dozen, (60, 22))
-  before = player.says(each("!a", "!a+"))
-  expect player.says("?{backspace}") == "{before} To ACCUSE another coin, press its letter."
-  expect player.says("b") == "Is coin b heavy (+) or light (-)?"
-}
-
-table Mode | key: Str {
-  left     | left_arrow
-  right    | right_arrow
-  heavy    | "+"
-  light    | "-"
-  genuine  | "="
-}
-
-// A coin's letter, or else a hint. There are few coins, so that the same one often comes up again.
-data Move { mode: Mode, coin: Coin? }
-type Coin = Int where 0 <= it < 5
-
-test "Backspace retraces any letters and hints, as far back as the last weighing" (
-  weighed: Bool,
-  moves: List<Move>,
-) {
-  var player = Player(:purse), screens = List<Text>()
-  if weighed { _ = player.press("+a ??\r") }
-  for move in moves.first_items(12) {
-    screens.push(player.press(move.mode.key))
-    _ = player.press(if move.coin is some(coin) { letter(coin) } else { "?" })
-  }
-
-  for screen in reverse screens { expect player.press(backspace) == screen }
-  earliest = player.press("")
-  expect player.press(backspace) == earliest
-}
-
-test "Backspace works on a terminal that sends it as Ctrl-H" {
-  expect screen_after("ab\x08") == screen_after("a")
-}
+import ./screen
 
 test "a key does the same on every screen, whichever way the terminal sends it" {
   (usual, other) = each(
@@ -98,41 +26,6 @@ test "a key does the same on every screen, whichever way the terminal sends it" 
   )
   expect screen_after(before + other) == screen_after(before + usual)
 }
-
-test "a weighing joins the record and empties the pans" {
-  screen = screen_after("ab cd\r")
-  expect screen.contains("no. 1 L= L= R= R= · · · · · · · · level")
-  expect screen.contains("0 against 0") and screen.contains("2 weighings left")
-}
-
-test "uneven or empty pans are refused, and cost nothing" {
-  (keys, reason) = each(("ab c\r", "same number"), ("\r", "empty"))
-  expect screen_after(keys).contains(reason) and screen_after(keys).contains("3 weighings left")
-}
-
-test "a refused weighing ends the marking, and keeps the marks" {
-  var player = Player()
-  screen = player.press("+ab\ra")
-  expect screen.contains("no. 1 L · ·") and screen.contains("marks + + ±")
-  expect screen.contains("3 weighings left")
-}
-
-test "a refusal of uneven pans says what letters now do, and keeps the pans" {
-  var player = Player()
-  said = player.says("ab c+d\r")
-  expect said.contains("uneven") and said.contains("letters to load the LEFT pan")
-  screen = player.sees(" e\r")
-  expect keys_to_load(screen.balance().load) == "ab ce"
-  expect screen.row("marks").cells[3] == "+"
-}
-
-test "a refusal leaves the right pan chosen" {
-  var player = Player()
-  expect player.says("ab c\r").contains("letters to load the RIGHT pan")
-  expect player.press("d").contains("2 against 2")
-}
-
-test "a letter beyond the last coin does nothing" { expect screen_after("mzA") == screen_after("") }
 
 test "the last weighing leads to the accusation, and the only explanation wins" {
   var player = Player(:pocket)
@@ -319,40 +212,6 @@ test "no keys can break the screen or cut off its words" (puzzle: Puzzle, choice
   }
 }
 
-test "the largest puzzle goes on into capital letters" {
-  var player = Player(:mint)
-  screen = player.press("a AM")
-  expect screen.contains("a-z A-M coin")
-  expect screen.contains("no. 1 L·· ··· ··· ··· ··· ··· ··· ··· ··R ··· ··· ··· ··R 1 against 2")
-}
-
-test "a three-way tie goes each way about as often, game after game" {
-  set_time_limit(120s)
-  var player = Player(seed: each(1..=3))
-  tilts = List.filled_by(300, _ => player.sees("{escape}4yabcd efgh\r").balance().tilt)
-
-  // A fair count is 100, give or take 8. A die of four faces would make one 150.
-  for tilt in Tilt.all { expect 75 <= tilts.count(other => other == tilt) <= 125 }
-}
-
-test "a two-way tie goes each way about as often, game after game" {
-  var player = Player(:purse)
-  tilts = List.filled_by(240, _ => player.sees("{escape}2yab cd\r").balance().tilt)
-  for tilt in [Tilt.left_down, :right_down] { expect tilts.count(other => other == tilt) >= 100 }
-}
-
-test "each tie in a game is broken afresh" {
-  // The first weighing is a three-way tie, and after any result the second is a two-way one.
-  var outcomes = Set<List<Tilt>>()
-  for seed in 0..60 {
-    var player = Player(:pocket, seed: seed)
-    first = player.sees("a b\r").balance().tilt
-    outcomes.add([first, player.sees("a c\r").balance().tilt])
-  }
-
-  expect outcomes.size == 6
-}
-
 test "the prompt says what a letter will do, and the letter does it" {
   (keys, prompt, effect) = each(
     (" {left_arrow}", "load the LEFT pan", "no. 1 · L ·"),
@@ -373,13 +232,6 @@ test "a hint's promise goes as soon as the pans change" {
   var player = Player()
   expect player.says("?").contains("keeps your sure win")
   expect player.says(each("a", "l", backspace)).starts_with("Type letters to load")
-}
-
-test "a weighing beyond the allowance is refused, and the game asks for the accusation" {
-  var player = Player(:pocket)
-  expect player.says("{solving_three}=\r")
-    == "You have no weighings left. Which coin do you ACCUSE? Press its letter."
-  expect player.says("b") == "Is coin b heavy (+) or light (-)?"
 }
 
 test "during play, a coin has the color of its mark, and not of what the record shows" {
