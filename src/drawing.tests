@@ -1,3 +1,4 @@
+import ./player { Player, keys_to_load }
 import ./screen
 
 fn picture(size: (Int, Int), load: [Place], tilt: Tilt) -> Text {
@@ -80,4 +81,13 @@ test "the chains are clear of the coins in any window, all through the swing" (
   frames_done: SwingFrame,
 ) {
   check_piles(size, count, count, lean(tilt, frames_done))
+}
+
+test "the chains are clear of the coins, before and after Enter" {
+  var player = Player.at_menu(each((77, 22), (80, 24)))
+  loaded = each("abcdefghijklmnopqrs tuvwxyzABCDEFGHIJKL", "abcdefghijklm nopqrstuvwxyz")
+  for keys in ["7{loaded}", "\r"] {
+    expect keys_to_load(player.sees(keys).balance().load) == loaded
+    expect screen.tangles(player.frame()) == []
+  }
 }
