@@ -1,11 +1,11 @@
-// What the screen shows, and what each key does.
+// Chooses the screen to show, and lays out those of play, the verdict and the replay.
 import extra/term_ui as ui
 import extra/tui { Style }
 import ./app { App, are_added_coins_harmless, is_empty_balance_still, is_practice_harmless }
 import ./balance { Weighing }
-import ./bench { Bench }
 import ./drawing
 import ./game { Game, Verdict }
+import ./keys
 import ./ledger
 import ./look
 import ./menu
@@ -46,13 +46,22 @@ fn screen(edit state: App, columns: Size, rows: Size) {
   if state.screen is not :menu(_, _) { title_bar(state.bench.game) }
   match (state.screen, state.bench.game.verdict) {
     (:menu(selected, question), _) => menu.show(edit state, selected, question, columns, rows)
-    (:game(_), none) => play_screen(edit state)
-    (:game(_), some(verdict)) => verdict_screen(edit state, verdict)
-    (:replay(done, _), _) => replay_screen(edit state, done)
+    (:game(_), none) => {
+      play_screen(state)
+      keys.handle_play(edit state)
+    }
+    (:game(_), some(verdict)) => {
+      verdict_screen(state, verdict)
+      keys.handle_verdict(edit state)
+    }
+    (:replay(done, _), _) => {
+      replay_screen(state, done)
+      keys.handle_replay(edit state, done)
+    }
   }
 }
 
-fn play_screen(edit state: App) {
+fn play_screen(state: App) {
   bench = state.bench
   if bench.is_loading() {
     // The beam is held level until the player asks to weigh.
@@ -69,34 +78,10 @@ fn play_screen(edit state: App) {
     words.during_play(bench),
     if bench.notice is some(:refused(_)) { look.alarm } else { look.plain },
   )
-  play_key_rows(bench)
-  play_keys(edit state)
+  keys.offer_play(bench)
 }
 
-fn play_key_rows(bench: Bench) {
-  look.key_row([
-    (look.coin_key_range(bench.game.coins), "coin"),
-    ("Space", words.space_action(bench)),
-    ("Backspace", words.backspace_action(bench)),
-    ("Enter", words.enter_action(bench)),
-  ])
-  other: Text? = if bench.game.other_result() is none { none } else { "other result" }
-  if bench.accused_coin() is none {
-    accuse: Text? = if bench.tool is :accusing(_) { none } else { "accuse" }
-    look.key_row([("+ - =", "mark"), ("!", accuse), ("?", "hint"), ("/", other), ("Esc", "menu")])
-  } else {
-    look.key_row([
-      ("+", "heavy"),
-      ("-", "light"),
-      ("=", "mark"),
-      ("?", "hint"),
-      ("/", other),
-      ("Esc", "menu"),
-    ])
-  }
-}
-
-fn verdict_screen(edit state: App, verdict: Verdict) {
+fn verdict_screen(state: App, verdict: Verdict) {
   game = state.bench.game
   scale(game.record.last(), game.statuses(), state.frames_done)
   ui.canvas(
@@ -105,18 +90,10 @@ fn verdict_screen(edit state: App, verdict: Verdict) {
   )
   style = if game.is_won() { look.success } else { look.strong }
   after_game_message(state, words.verdict_text(game, verdict), style)
-  look.key_row([
-    ("Enter", "watch the replay"),
-    ("p", words.practice_action(game, game.record.size)),
-  ])
-  if ui.is_pressed(:enter) { state.replay(0) }
-  after_game_keys(edit state, game.record.size)
+  keys.offer_verdict(state)
 }
 
-fn replay_screen(edit state: App, done: Size) {
-  claim is_practice_harmless(old state, state)
-  claim if is_empty_balance_still(old state) { is_empty_balance_still(state) }
-
+fn replay_screen(state: App, done: Size) {
   game = state.bench.game
   scale(game.record[..done].last(), review.statuses_after(game, done), state.frames_done)
   ui.canvas(
@@ -126,19 +103,7 @@ fn replay_screen(edit state: App, done: Size) {
   is_slip = review.slip(game)?.step(game) == done
   style = if is_slip { look.alarm } else { look.plain }
   after_game_message(state, words.replay_text(game, done), style)
-  look.key_row([
-    ("←", if done > 0 { "back" } else { none }),
-    ("→", if done < game.record.size { "forward" } else { none }),
-    ("Enter", "verdict"),
-    ("p", words.practice_action(game, done)),
-  ])
-  if ui.is_pressed(:left) or ui.is_pressed(:up) { state.replay(done - 1) }
-  if ui.is_pressed(:right) or ui.is_pressed(:down) or ui.is_pressed(:char(' ')) {
-    state.replay(done + 1)
-  }
-
-  if ui.is_pressed(:enter) { state.show_game() }
-  after_game_keys(edit state, done)
+  keys.offer_replay(state, done)
 }
 
 fn after_game_message(state: App, usual: Str, style: Style) {
@@ -147,36 +112,6 @@ fn after_game_message(state: App, usual: Str, style: Style) {
   } else {
     message(usual, style)
   }
-}
-
-// `shown` is the step of the replay. The verdict counts as the last one.
-fn after_game_keys(edit state: App, shown: Size) {
-  claim is_practice_harmless(old state, state)
-  claim if is_empty_balance_still(old state) { is_empty_balance_still(state) }
-
-  // Neither r nor p changes the coins.
-  claim if state.bench.game.coins != old state.bench.game.coins {
-    ui.is_pressed(:char('+'), _, _) returned true
-      or ui.is_pressed(:char('n'), _, _) returned true
-      or ui.is_pressed(:char('o'), _, _) returned true
-  }
-
-  puzzle = state.bench.game.puzzle
-  look.key_row([
-    ("o", if state.original is none { none } else { "original game" }),
-    ("r", "retry"),
-    ("+", if state.bench.game.can_add_coin() { "one more coin" } else { none }),
-    ("n", "next puzzle"),
-    ("Esc", "menu"),
-    ("q", "quit"),
-  ])
-  if ui.is_pressed(:char('p')) { state.practice(shown) }
-  if ui.is_pressed(:char('o')) { state.leave_practice() }
-  if ui.is_pressed(:char('r')) { state.retry() }
-  if ui.is_pressed(:char('+')) { state.add_coin() }
-  if ui.is_pressed(:char('n')) { state.start(puzzle.moved(1)) }
-  if ui.is_pressed(:escape) { state.open_menu() }
-  if ui.is_pressed(:char('q')) { ui.quit() }
 }
 
 // With no weighing, the pans are empty.
@@ -215,25 +150,4 @@ fn title_bar(game: Game) {
     ui.label("{left.with_noun("weighing", "weighings")} left ")
     ui.label("●".repeat(left) + "○".repeat(game.record.size), style: look.brass)
   })
-}
-
-fn play_keys(edit state: App) {
-  for coin in 0..state.bench.game.coins {
-    if ui.is_pressed(:char(look.coin_key(coin))) { state.bench.touch(coin) }
-  }
-
-  if ui.is_pressed(:char(' ')) { state.bench.switch_pan() }
-  if ui.is_pressed(:left) { state.bench.choose(:left_pan) }
-  if ui.is_pressed(:right) { state.bench.choose(:right_pan) }
-
-  // Some terminals send Backspace as Ctrl-H.
-  if ui.is_pressed(:backspace) or ui.is_pressed(:char('h'), mods: :ctrl) { state.bench.take_back() }
-  if ui.is_pressed(:enter) { state.confirm() }
-  if ui.is_pressed(:char('!')) { state.bench.choose(:accusing(:nobody)) }
-  if ui.is_pressed(:char('+')) { state.bench.name_fault(:heavy) }
-  if ui.is_pressed(:char('-')) { state.bench.name_fault(:light) }
-  if ui.is_pressed(:char('=')) { state.bench.choose(:marking(:genuine)) }
-  if ui.is_pressed(:char('?')) { state.bench.hint() }
-  if ui.is_pressed(:char('/')) { state.change_result() }
-  if ui.is_pressed(:escape) { state.open_menu() }
 }

@@ -56,37 +56,6 @@ fn prompt(bench: Bench) -> Text {
   }
 }
 
-// What Space, Backspace and Enter would do now, or none if the key isn't worth offering.
-pub fn space_action(bench: Bench) -> Text? {
-  match bench.tool {
-    :left_pan | :right_pan => "switch pan"
-    :marking(_) => "end marking"
-    :accusing(:nobody) if bench.game.weighings_left() == 0 => none
-    :accusing(_) => "cancel"
-  }
-}
-
-pub fn backspace_action(bench: Bench) -> Text? {
-  match bench.tool {
-    :accusing(:nobody) if bench.game.weighings_left() > 0 => "cancel"
-    :accusing(:coin(_) | :ready(_)) => "undo"
-    else => if bench.has_past() { "undo" } else { none }
-  }
-}
-
-pub fn enter_action(bench: Bench) -> Text? {
-  match bench.tool {
-    :accusing(:ready(_)) => "confirm"
-    :accusing(_) => none
-    else => if bench.game.refusal(bench.load) is none { "weigh" } else { none }
-  }
-}
-
-// Names the weighing that the player would make next.
-pub fn practice_action(game: Game, shown: Size) -> Text {
-  "practice from no. {review.practice_step(game, shown) + 1}"
-}
-
 fn charge(culprit: Culprit) -> Text { "coin {coin_key(culprit.coin)} is {culprit.fault.name}" }
 
 table no_star_text(reason: NoStarReason?) -> Str {
