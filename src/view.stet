@@ -1,7 +1,9 @@
 // Chooses the screen to show, and lays out those of play, the verdict and the replay.
 import extra/term_ui as ui
-import extra/tui { Style }
-import ./app { App, are_added_coins_harmless, is_empty_balance_still, is_practice_harmless }
+import extra/tui { Frame, Run, Style }
+import ./app {
+  App, Message, are_added_coins_harmless, is_empty_balance_still, is_practice_harmless,
+}
 import ./balance { Weighing }
 import ./drawing
 import ./game { Game, Verdict }
@@ -43,19 +45,18 @@ fn screen(edit state: App, columns: Size, rows: Size) {
   claim if is_empty_balance_still(old state) { is_empty_balance_still(state) }
 
   if state.is_swinging() and ui.every("swing", frame_time) { state.advance_swing() }
-  if state.screen is not :menu(_, _) { title_bar(state.bench.game) }
   match (state.screen, state.bench.game.verdict) {
     (:menu(selected, question), _) => menu.show(edit state, selected, question, columns, rows)
     (:game(_), none) => {
       play_screen(state)
       keys.handle_play(edit state)
     }
-    (:game(_), some(verdict)) => {
-      verdict_screen(state, verdict)
+    (:game(message), some(verdict)) => {
+      verdict_screen(state, verdict, message)
       keys.handle_verdict(edit state)
     }
-    (:replay(done, _), _) => {
-      replay_screen(state, done)
+    (:replay(done, message), _) => {
+      replay_screen(state, done, message)
       keys.handle_replay(edit state, done)
     }
   }
@@ -63,55 +64,66 @@ fn screen(edit state: App, columns: Size, rows: Size) {
 
 fn play_screen(state: App) {
   bench = state.bench
-  if bench.is_loading() {
-    // The beam is held level until the player asks to weigh.
-    scale(Weighing { load: bench.load, tilt: :level }, bench.marks, drawing.swing_frames)
-  } else {
-    scale(bench.game.record.last(), bench.marks, state.frames_done)
-  }
-
-  ui.canvas(
-    height: :fixed(ledger.height(bench.game)),
-    (edit frame) => ledger.draw_play(edit frame, bench),
-  )
-  message(
-    words.during_play(bench),
-    if bench.notice is some(:refused(_)) { look.alarm } else { look.plain },
+  style = if bench.notice is some(:refused(_)) { look.alarm } else { look.plain }
+  layout(
+    bench.game,
+    show_balance: () => if bench.is_loading() {
+      // The beam is held level until the player asks to weigh.
+      scale(Weighing { load: bench.load, tilt: :level }, bench.marks, drawing.swing_frames)
+    } else {
+      scale(bench.game.record.last(), bench.marks, state.frames_done)
+    },
+    draw_record: (edit frame) => ledger.draw_play(edit frame, bench),
+    said: Run { text: words.during_play(bench), style },
   )
   keys.offer_play(bench)
 }
 
-fn verdict_screen(state: App, verdict: Verdict) {
+fn verdict_screen(state: App, verdict: Verdict, message: Message) {
   game = state.bench.game
-  scale(game.record.last(), game.statuses(), state.frames_done)
-  ui.canvas(
-    height: :fixed(ledger.height(game)),
-    (edit frame) => ledger.draw_verdict(edit frame, game, verdict),
-  )
   style = if game.is_won() { look.success } else { look.strong }
-  after_game_message(state, words.verdict_text(game, verdict), style)
+  layout(
+    game,
+    show_balance: () => scale(game.record.last(), game.statuses(), state.frames_done),
+    draw_record: (edit frame) => ledger.draw_verdict(edit frame, game, verdict),
+    said: said_after_game(game, message, Run { text: words.verdict_text(game, verdict), style }),
+  )
   keys.offer_verdict(state)
 }
 
-fn replay_screen(state: App, done: Size) {
+fn replay_screen(state: App, done: Size, message: Message) {
   game = state.bench.game
-  scale(game.record[..done].last(), review.statuses_after(game, done), state.frames_done)
-  ui.canvas(
-    height: :fixed(ledger.height(game)),
-    (edit frame) => ledger.draw_replay(edit frame, game, done),
-  )
   is_slip = review.slip(game)?.step(game) == done
   style = if is_slip { look.alarm } else { look.plain }
-  after_game_message(state, words.replay_text(game, done), style)
+  statuses = review.statuses_after(game, done)
+  layout(
+    game,
+    show_balance: () => scale(game.record[..done].last(), statuses, state.frames_done),
+    draw_record: (edit frame) => ledger.draw_replay(edit frame, game, done),
+    said: said_after_game(game, message, Run { text: words.replay_text(game, done), style }),
+  )
   keys.offer_replay(state, done)
 }
 
-fn after_game_message(state: App, usual: Str, style: Style) {
-  if state.screen is :game(:coin_limit) | :replay(_, :coin_limit) {
-    message(words.coin_limit_text(state.bench.game), look.alarm)
-  } else {
-    message(usual, style)
+fn said_after_game(game: Game, message: Message, take usual: Run) -> Run {
+  match message {
+    :usual => usual
+    :coin_limit => Run { text: words.coin_limit_text(game), style: look.alarm }
   }
+}
+
+// What play, the verdict and the replay have above their keys, from the top down.
+fn layout(game: Game, show_balance: fn(), draw_record: fn(edit Frame), said: Run) {
+  title_bar(game)
+  show_balance()
+  ui.label("")
+  ui.canvas(height: :fixed(ledger.height(game)), draw_record)
+
+  // The message's height is fixed, so that the screen doesn't jump as the words change.
+  ui.column(height: :fixed(3), padding: (1, 0), () => {
+    ui.spacer()
+    ui.text(said.text, style: said.style, align: :center)
+  })
 }
 
 // With no weighing, the pans are empty.
@@ -124,16 +136,6 @@ fn scale(shown: Weighing?, marks: [Status], frames_done: Int) {
       drawing.lean(weighing.tilt, frames_done),
       coin => look.coin_style(marks[coin]),
     )
-  })
-
-  ui.label("")
-}
-
-// Its height is fixed, so that the screen doesn't jump as the words change.
-fn message(text: Str, style: Style) {
-  ui.column(height: :fixed(3), padding: (1, 0), () => {
-    ui.spacer()
-    ui.text(text, style: style, align: :center)
   })
 }
 
