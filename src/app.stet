@@ -82,6 +82,7 @@ pub fn App.start(edit self, puzzle: Puzzle) {
     @bench == Bench.new(puzzle, puzzle.listed_coins) and @screen is :game(:usual)
   }
 
+  // This only helps to prove the promises of `view.show`.
   claim is_practice_harmless(old self, self)
 
   if @bench.is_under_way() {

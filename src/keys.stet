@@ -102,6 +102,7 @@ pub fn offer_replay(state: App, done: Size) {
 }
 
 pub fn handle_replay(edit state: App, done: Size) {
+  // These only help to prove the promises of `view.show`.
   claim is_practice_harmless(old state, state)
   claim if is_empty_balance_still(old state) { is_empty_balance_still(state) }
 
@@ -133,10 +134,11 @@ fn offer_after_game(state: App) {
 
 // `shown` is the step of the replay. The verdict counts as the last one.
 fn handle_after_game(edit state: App, shown: Size) {
+  // These only help to prove the promises of `view.show`.
   claim is_practice_harmless(old state, state)
   claim if is_empty_balance_still(old state) { is_empty_balance_still(state) }
 
-  // Neither r nor p changes the coins.
+  // This is a promise of its own: neither r nor p changes the coins.
   claim if state.bench.game.coins != old state.bench.game.coins {
     ui.is_pressed(:char('+'), _, _) returned true
       or ui.is_pressed(:char('n'), _, _) returned true

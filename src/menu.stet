@@ -26,11 +26,14 @@ fn rows_of_words(columns: Size) -> Int {
 
 // The balance takes the rows that the words leave. If that's too few, the words are centered.
 pub fn show(edit state: App, selected: Puzzle, question: Request?, columns: Size, rows: Size) {
-  // No work is changed or lost, unless a question got a y.
+  proved require state.screen == :menu(selected, question)
+
+  // The menu's promise is that no work is changed or lost, unless a question got a y.
   claim not has_work_to_lose(old state.bench)
     or (state.bench == old state.bench and ui.quit never called)
     or (question is not none and ui.is_pressed(:char('y'), _, _) returned true)
 
+  // These only help to prove the promises of `view.show`.
   claim is_practice_harmless(old state, state)
   claim if is_empty_balance_still(old state) { is_empty_balance_still(state) }
 
@@ -96,6 +99,9 @@ fn offer_puzzles(edit state: App, selected: Puzzle) {
   look.key_row([("↑ ↓", "choose"), ("Enter", "play"), ("Esc", "back to the scale"), ("q", "quit")])
 
   for index, puzzle in Puzzle.all {
+    // Without this, the proof of `show` needs a long search.
+    invariant if is_empty_balance_still(old state) { is_empty_balance_still(state) }
+
     if ui.is_pressed(:char(Char("123456789"[index]))) { state.start(puzzle) }
   }
 

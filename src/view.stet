@@ -21,6 +21,8 @@ const frame_time = 33ms
 
 // This runs again after every key or timer, so it changes the state only inside a handler.
 pub fn show(edit state: App) {
+  // These are the promises to the player, which every key and timer keeps. The prover can't follow
+  // all the handlers at once, so some of those repeat a claim from here, as a step toward it.
   claim is_practice_harmless(old state, state)
   claim are_added_coins_harmless(old state, state)
   claim if is_empty_balance_still(old state) { is_empty_balance_still(state) }
@@ -41,6 +43,7 @@ fn columns_needed(state: App) -> Int {
 }
 
 fn screen(edit state: App, columns: Size, rows: Size) {
+  // These only help to prove the promises of `show`.
   claim is_practice_harmless(old state, state)
   claim if is_empty_balance_still(old state) { is_empty_balance_still(state) }
 
