@@ -68,8 +68,8 @@ pub spec fn is_later(before: Game, game: Game) -> Bool {
     and (before.verdict is none or game == before)
 }
 
-// The culprit that the game ends on fits the record. It's the accused only if nothing else fits,
-// and the accused's coin only if no other coin does.
+// The player wins just when the accused is the only explanation of the record. Otherwise they're
+// shown a different one, which has the accused's coin only if no other coin fits.
 spec fn is_just(verdict: Verdict, coins: Int, record: [Weighing]) -> Bool {
   shown = verdict.rebuttal else verdict.accused
   verdict.rebuttal != verdict.accused
@@ -243,25 +243,11 @@ pub fn Game.change_result(edit self) -> Bool {
   true
 }
 
-// Ends the game.
+// Ends the game. Game's claim that every verdict `is_just` says who wins, and what a loser is
+// shown.
 pub fn Game.accuse(edit self, accused: Culprit) {
   require @verdict is none, accused.coin < @coins
   claim @puzzle == old @puzzle and @record == old @record and @verdict?.accused == accused
-  claim @is_won()
-    == (accused.explains(@record) and every other: Culprit {
-      if other.explains(@record) and other.coin < @coins { other == accused }
-    })
-
-  claim if @verdict?.rebuttal is some(shown) {
-    shown != accused and shown.coin < @coins and shown.explains(@record)
-  }
-
-  // The accused coin is shown with its other fault only when no other coin fits.
-  claim if @verdict?.rebuttal?.coin == accused.coin {
-    every other: Culprit {
-      if other.explains(@record) and other.coin < @coins { other.coin == accused.coin }
-    }
-  }
 
   @verdict = Verdict { accused, rebuttal: opponent.rebuttal(@statuses(), accused) }
 }
