@@ -83,7 +83,9 @@ pub fn Bench.is_under_way(self) -> Bool {
     or @game.is_practice
 }
 
-// The game has no verdict, and starting its puzzle again wouldn't bring back what it has.
+// The spec of `Bench.is_under_way`: the game has no verdict, and starting its puzzle again wouldn't
+// bring back what it has. The menu's claims use this while its code uses that, so keep them apart,
+// or one slip would change both.
 pub spec fn has_work_to_lose(bench: Bench) -> Bool {
   game = bench.game
   is_as_listed = game.coins == game.puzzle.listed_coins and not game.is_practice

@@ -34,6 +34,10 @@ pub spec fn is_reachable(statuses: [Status]) -> Bool {
       or statuses.count_of(:maybe_heavy) + statuses.count_of(:maybe_light) == 0)
 }
 
+// The most items that a List has room for. `best_load` makes a List with a place for each coin, so
+// the lemmas that rely on it need this limit. No game comes near it.
+const max_list_size = 1 << 48
+
 pub type WeighingCount = Int where 0 <= it <= 4
 
 // Whether the player can name the culprit with this many more weighings, whatever the scale shows.
@@ -159,7 +163,7 @@ pub spec fn keeps_sure_win(statuses: [Status], load: [Place], weighings: Int) ->
 }
 
 pub proof fn best_load_keeps_a_sure_win(statuses: [Status], weighings: Int) {
-  require is_reachable(statuses), statuses.size <= 1 << 48
+  require is_reachable(statuses), statuses.size <= max_list_size
   require weighings > 0, can_force_win(statuses, weighings)
   claim every tilt: Tilt {
     can_force_win(narrowed(statuses, best_load(statuses), tilt), weighings - 1)

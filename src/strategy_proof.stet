@@ -234,7 +234,9 @@ proof fn best_load_stays_within_limit(
 }
 
 proof fn limit_is_reached(statuses: [Status], weighings: Int) {
-  require is_reachable(statuses), is_within_limit(statuses, weighings), statuses.size <= 1 << 48
+  require is_reachable(statuses),
+    is_within_limit(statuses, weighings),
+    statuses.size <= max_list_size
   decreases weighings
   claim can_force_win(statuses, weighings)
 
@@ -275,7 +277,7 @@ proof fn opening_bound(statuses: [Status], weighings: Int) {
 }
 
 proof fn limit_is_exact(statuses: [Status], weighings: Int) {
-  require statuses.size <= 1 << 48
+  require statuses.size <= max_list_size
   claim if is_reachable(statuses) {
     can_force_win(statuses, weighings) == is_within_limit(statuses, weighings)
   }
@@ -289,7 +291,7 @@ proof fn limit_is_exact(statuses: [Status], weighings: Int) {
 
 pub proof fn opening_limit(statuses: [Status], weighings: Int) {
   require every status in statuses { status == :heavy_or_light }
-  require 3 <= statuses.size <= 1 << 48
+  require 3 <= statuses.size <= max_list_size
   claim is_reachable(statuses)
   claim can_force_win(statuses, weighings) == (2 * statuses.size + 3 <= 3.power(weighings))
 
@@ -303,7 +305,7 @@ pub proof fn largest_result_is_hardest(
   largest: Tilt,
   weighings: Int,
 ) {
-  require is_reachable(statuses), load.size == statuses.size <= 1 << 48
+  require is_reachable(statuses), load.size == statuses.size <= max_list_size
   require every tilt: Tilt {
     explanations(narrowed(statuses, load, tilt)) <= explanations(narrowed(statuses, load, largest))
   }
@@ -331,7 +333,7 @@ pub proof fn largest_result_is_hardest(
 // A win that's sure after the hardest result was sure before the weighing. If it isn't, there was
 // more than one explanation to begin with.
 pub proof fn hardest_result_decides(statuses: [Status], load: [Place], tilt: Tilt, weighings: Int) {
-  require is_reachable(statuses), is_fair(load, statuses.size), statuses.size <= 1 << 48
+  require is_reachable(statuses), is_fair(load, statuses.size), statuses.size <= max_list_size
   require opponent.is_hardest(statuses, load, tilt), weighings > 0
 
   spec after = narrowed(statuses, load, tilt)
