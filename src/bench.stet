@@ -203,7 +203,7 @@ pub fn Bench.hint(edit self) {
   (@marks, @used_hint, @notice) = (statuses, true, :hinted(hint))
 }
 
-// Makes the accusation if it's complete, or weighs if none is under way. `roll` breaks ties
+// Makes the accusation if it's complete, or weighs if none has been begun. `roll` breaks ties
 // among the opponent's best answers.
 pub fn Bench.confirm(edit self, roll: Roll) {
   claim match old @tool {

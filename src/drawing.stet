@@ -95,6 +95,15 @@ fn draw_chains(edit frame: Frame, shape: Shape, column: Int, hook_row: Int) {
   }
 }
 
+// The cells from one coin of a pile to the next, including a gap. A large coin has a margin on each
+// side of its letter, and a small one is just the letter.
+const large_pitch = 4
+const small_pitch = 2
+
+// A pile that would be any higher uses small coins. Those always fit: the narrowest window has room
+// for ten in a layer, and the shortest for four layers.
+const max_large_layers = 2
+
 // Coins are drawn as large as the pan has room for, in rows from the bottom up. Each row hides
 // the chains behind it, and for a cell on either side.
 fn draw_pile(
@@ -106,15 +115,8 @@ fn draw_pile(
   coin_style: fn(Size) -> Style,
 ) {
   room = 2 * shape.pan_radius - 2
-  pitch = if coins.size <= 2 * (room / 4) {
-    4
-  } else if coins.size <= 4 * (room / 2) {
-    2
-  } else {
-    1
-  }
-
-  margin = if pitch == 4 { " " } else { "" }
+  are_large = coins.size <= max_large_layers * (room / large_pitch)
+  (pitch, margin) = if are_large { (large_pitch, " ") } else { (small_pitch, "") }
   var row = bottom
   for layer in coins.chunks(room / pitch) {
     start = column - (layer.size * pitch - 1) / 2

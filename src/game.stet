@@ -11,7 +11,7 @@ pub table Puzzle | title: Str          | listed_coins: CoinCount | weighings: We
   purse          | "The purse"         | 5                       | 3
   till           | "The till"          | 9                       | 3
   dozen          | "The classic dozen" | 12                      | 3
-  chest          | "The strongbox"     | 18                      | 4
+  strongbox      | "The strongbox"     | 18                      | 4
   treasury       | "The treasury"      | 26                      | 4
   mint           | "The royal mint"    | 39                      | 4
 }
@@ -23,6 +23,10 @@ pub fn Puzzle.moved(self, places: Int) -> Puzzle {
 
 // Whether this puzzle can be played with this many coins: those that it lists, or as many more as
 // still leave a sure win in its weighings.
+//
+// n coins have 2n explanations, and k weighings tell at most 3^k apart. Each of the first
+// weighing's three results leaves an even number of them, and powers of 3 are odd, so each wastes
+// one. That gives 2n + 3 <= 3^k, which `strategy.opening_limit` proves exact.
 pub fn Puzzle.allows(self, coins: Size) -> Bool {
   @listed_coins <= coins <= (3.pow(@weighings) - 3) / 2
 }

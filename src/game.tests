@@ -22,7 +22,7 @@ test "a puzzle allows its listed coins, and more up to the classic limit for its
     (Puzzle.purse, 5, 12),
     (Puzzle.till, 9, 12),
     (Puzzle.dozen, 12, 12),
-    (Puzzle.chest, 18, 39),
+    (Puzzle.strongbox, 18, 39),
     (Puzzle.treasury, 26, 39),
     (Puzzle.mint, 39, 39),
   )

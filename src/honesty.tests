@@ -556,7 +556,7 @@ test "practice after practice is true, and leaves the real game and the stars al
 
 test "working up a coin at a time, each game and its retry are true in the smallest window" {
   set_time_limit(120s)
-  var game = Match(each(Puzzle.purse, Puzzle.chest), :smallest, 0), rng = random.new(0)
+  var game = Match(each(Puzzle.purse, Puzzle.strongbox), :smallest, 0), rng = random.new(0)
   _ = game.player.press(any_guess)
   while game.coins < classic_limit(game.puzzle.weighings) {
     game.coins += 1

@@ -105,7 +105,7 @@ test "r and n start real games after practice" {
 }
 
 test "before a verdict, p and o are only coins" {
-  var player = Player(:chest)
+  var player = Player(:strongbox)
   expect player.sees("{each("", "{any_guess}p")}p o").balance().load == load_of(18, "p", "o")
 }
 
