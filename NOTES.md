@@ -22,7 +22,7 @@ None.
 
 ## Other rules
 **Playing**
-- All seven puzzles are open from the start.
+- Each puzzle allows the fewest weighings that make a win certain. All seven are open from the start.
 - A refused weighing keeps my pans and marks, ends any marking, and says what letters now do. With no weighings left, it asks for the accusation.
 - If only the accused coin is still suspected, and it could be heavy or light, the accusation is answered with that coin's other fault.
 - Backspace brings back the marks that a hint overwrote, but the hint still counts as used.
@@ -35,6 +35,7 @@ None.
 - The menu asks before it quits or replaces a game just when that game is under way. The question names the game, and says if it's practice. `y` agrees, and `n` or Esc leaves the menu as it was. Any other letter, even `q` or `Y`, also declines to quit. Other keys do nothing, apart from Ctrl-C.
 
 **Practice and added coins**
+- For `p`, the verdict counts as the last step, and the key row names the weighing that I'd make next.
 - Practice starts with nothing loaded, the last carried weighing at rest on the balance, and the marks that I had at my next weighing or accusation from that step.
 - `/` goes round the tied results in this order: left pan sank, level, right pan sank. It brings back the marks that I weighed with, and drops whatever I've loaded or begun to accuse since. Backspace doesn't undo it.
 - Starting a real game, by `r`, `n` or the menu, forgets the one that `o` would have brought back.
@@ -44,7 +45,7 @@ None.
 - When `+` refuses a coin, it gives the count of coins and the weighings that no method is sure to win with. That takes the place of the verdict's or the replay's message until I press another key that does something, and that key does its usual job.
 
 **The terminal**
-- The key rows leave out a key that would do nothing or be refused, so "Enter weigh" shows only with even, loaded pans.
+- The key rows leave out a key that would do nothing or be refused, so "Enter weigh" shows only with even, loaded pans. The menu says "Enter play" and "q quit" even when it will ask first.
 - Alt with a key counts as Esc and then that key.
 - The window has to be at least 60 by 22, and wider for more than 26 coins: from 61 columns for 27, to 77 for 39. A smaller one says so, and the game waits. The menu leaves out its balance when there's no room for it.
 - Quitting exits with 0, Ctrl-C with 130, and having no terminal with 1.
